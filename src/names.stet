@@ -1,0 +1,170 @@
+// Chooses the names that the entries of one folder have on a device.
+import text_search
+import xxh
+import ./device { Device }
+
+pub const player_stem_size = 8
+pub const player_extension_size = 3
+const tablet_name_size = 128
+
+// A longer ending isn't worth keeping as an extension when a name is cut for the tablet.
+const tablet_extension_size = 16
+
+const player_characters = ascii_set("ABCDEFGHIJKLMNOPQRSTUVWXYZ0123456789_-~")
+const word_breaks = ascii_set(" _-.")
+
+// An entry that needs a name. `source` is its path in the tree that the card is built from.
+pub data Wish { source: Text, is_folder: Bool }
+
+pub table Change | reason: Str {
+  kept           | ""
+  upper_cased    | "upper case"
+  unfit          | "name doesn't fit"
+  taken          | "name is taken"
+}
+
+pub data Named { wish: Wish, name: Text, change: Change }
+
+// Names the entries of one folder. The order of the wishes makes no difference.
+pub fn assign(device: Device, take wishes: List<Wish>) -> List<Named> uses nothing {
+  claim result.size == (old wishes).size
+  claim every i in 0..result.size {
+    every j in 0..i { result[j].name != result[i].name }
+  }
+
+  tested claim every entry in result { is_legal(device, entry.name) }
+
+  // Whoever has to change least chooses first, and then a folder that wasn't lifted.
+  wishes.sort_by(
+    wish => (Int(least_change(device, wish.own_name())), wish.source.count("/"), wish.source[..])
+  )
+
+  var named = List<Named>(), taken = Set<Text>()
+  for wish in wishes {
+    invariant every entry in named { taken.has(entry.name) }
+
+    entry = first_free_name(device, wish, taken)
+    taken.add(entry.name)
+    named.push(entry)
+  }
+
+  named
+}
+
+pub fn is_legal(device: Device, name: Str) -> Bool {
+  match device {
+    :player => {
+      (stem, extension) = name.cut('.')
+      is_player_word(stem, player_stem_size)
+        and (extension is not some(word) or is_player_word(word, player_extension_size))
+    }
+    :tablet => {
+      1 <= name.size <= tablet_name_size
+        and name != "."
+        and name != ".."
+        and name.chars.all(c => is_tablet_character(c))
+    }
+  }
+}
+
+fn is_player_word(word: Str, max_size: Int) -> Bool {
+  1 <= word.size <= max_size and word.bytes.all(byte => player_characters.has(byte))
+}
+
+// The code points from U+10FE00 on stand for the bytes of a source name that aren't UTF-8.
+fn is_tablet_character(c: Char) -> Bool {
+  c is not '\u{0}'..='\u{1f}' | '/' | '\u{7f}' | '\u{10fe00}'..='\u{10ffff}'
+}
+
+fn Wish.own_name(self) -> Str { @source.cut_last('/').1 else @source }
+
+fn least_change(device: Device, name: Str) -> Change {
+  if is_legal(device, name) { return :kept }
+  if device is :player and is_legal(device, name.upper_ascii()) { :upper_cased } else { :unfit }
+}
+
+fn first_free_name(device: Device, wish: Wish, taken: Set<Text>) -> Named {
+  claim not taken.has(result.name)
+
+  change = least_change(device, wish.own_name())
+  plain: Text = if change is :upper_cased { wish.own_name().upper_ascii() } else { wish.own_name() }
+  if change is not :unfit and not taken.has(plain) { return Named { wish, name: plain, change } }
+
+  var attempt: Size = 0
+  loop {
+    name = match device {
+      :player => player_name(wish, tag(wish, attempt))
+      :tablet => tablet_name(wish, tag(wish, attempt))
+    }
+
+    if not taken.has(name) {
+      return Named { wish, name, change: if change is :unfit { :unfit } else { :taken } }
+    }
+
+    attempt += 1
+  }
+}
+
+// A tag is a hash of the entry's path, and not a counter, so that a new recording doesn't renumber
+// its neighbors. It grows from three characters to seven, so that a crowded folder can't run out.
+fn tag(wish: Wish, attempt: Size) -> Text {
+  digits = min(3 + attempt / 2, player_stem_size - 1)
+  number = xxh.xxh64(wish.source, u64(attempt)) % u64(36.pow(digits))
+  "~{Int(number).to_radix(36, digits).upper_ascii()}"
+}
+
+// Splits off a file's extension, without its dot. It's empty if there's none.
+fn Wish.stem_and_extension(self) -> (Str, Str) {
+  name = @own_name()
+  if not @is_folder and name.cut_last('.') is (stem, some(extension)) and not stem.is_empty() {
+    return (stem, extension)
+  }
+
+  (name, "")
+}
+
+fn player_name(wish: Wish, tag: Str) -> Text {
+  (stem, extension) = wish.stem_and_extension()
+  with_extension(
+    "{abbreviation(stem).first_bytes(player_stem_size - tag.size)}{tag}",
+    player_letters(extension).first_bytes(player_extension_size),
+  )
+}
+
+// Many birds share a first word, so this takes two letters from the first word and two from the
+// last, much as a ringer's code does: Common Blackbird is COBL, and Common Cuckoo is COCU.
+fn abbreviation(stem: Str) -> Text {
+  words = stem.split_in(word_breaks).map(word => player_letters(word)).filter(word => word != "")
+  if words.size < 2 { return words.join("").first_bytes(4) }
+  "{words[0].first_bytes(2)}{words[words.size - 1].first_bytes(2)}"
+}
+
+// Keeps the letters and digits, in upper case and without their accents.
+fn player_letters(text: Str) -> Text {
+  var letters = ""
+  for c in text_search.fold(text).upper_ascii().chars {
+    if c is 'A'..='Z' | '0'..='9' { letters.push_char(c) }
+  }
+
+  letters
+}
+
+fn tablet_name(wish: Wish, tag: Str) -> Text {
+  var (stem, extension) = wish.stem_and_extension()
+  if extension.size > tablet_extension_size { (stem, extension) = (wish.own_name(), "") }
+  ending = with_extension(tag, tablet_letters(extension))
+  "{tablet_letters(stem).first_bytes(tablet_name_size - ending.size)}{ending}"
+}
+
+fn tablet_letters(text: Str) -> Text {
+  var letters = ""
+  for c in text.chars {
+    letters.push_char(if is_tablet_character(c) { c } else { '_' })
+  }
+
+  letters
+}
+
+fn with_extension(stem: Str, extension: Str) -> Text {
+  if extension.is_empty() { stem } else { "{stem}.{extension}" }
+}

@@ -1,0 +1,79 @@
+fn files(sources: [Str]) -> List<Wish> { sources.map(source => Wish { source, is_folder: false }) }
+
+// Returns the names in the order of their sources.
+fn names_of(device: Device, sources: [Str]) -> List<Text> {
+  named = Map.of(assign(device, files(sources)), entry => (entry.wish.source, entry.name))
+  sources.map(source => named.get(source) else panic("{source} has no name"))
+}
+
+test "which names are legal" {
+  expect is_legal(:player, each("A", "SONG.WAV", "12345678.123", "A-B_C~1"))
+  expect not is_legal(
+    :player,
+    each("", "a", "123456789", "A.FLAC", "A.", ".A", "A.B.C", "A B", "É"),
+  )
+  expect is_legal(:tablet, each("a", ".hidden", "Mésange bleue.flac", "ウグイス"))
+  expect not is_legal(:tablet, each("", ".", "..", "a/b", "a\nb", "\u{10feff}"))
+  expect is_legal(:tablet, "é".repeat(64)) and not is_legal(:tablet, "é".repeat(64) + "x")
+}
+
+// Cards that are already in use have these names, so a change here is a change of behavior.
+test "names are the same on every build" {
+  expect names_of(:player, ["song.wav", "Common Cuckoo.wav", "Mésange.flac", "ウグイス.mp3", ".rc"])
+    == ["SONG.WAV", "COCU~6RX.WAV", "MESA~5UK.FLA", "~KDS.MP3", "RC~8R4"]
+  expect assign(:player, [Wish { source: "St. Kilda Wren", is_folder: true }])[0].name == "STWR~YKA"
+  expect names_of(:tablet, ["a\tb.wav", "é".repeat(70) + ".flac"])
+    == ["a_b~4H5.wav", "é".repeat(59) + "~XKT.flac"]
+}
+
+test "an entry that already has a name keeps it" {
+  named = assign(:player, files(["song.wav", "Song.wav", "SONG.WAV"]))
+  expect named[0].wish.source == "SONG.WAV" and named[0].name == "SONG.WAV"
+  expect named.map(entry => entry.change) == [:kept, :taken, :taken]
+
+  short = names_of(:player, ["Common Cuckoo.wav"])[0]
+  names = names_of(:player, ["Common Cuckoo.wav", short])
+  expect names[0] != short and names[1] == short
+}
+
+test "a new recording doesn't rename its neighbors" {
+  before = names_of(:player, ["Reed Warbler.wav", "Red Wattlebird.wav"])
+  after = names_of(:player, ["Reed Warbler.wav", "Red Wattlebird.wav", "Red Warbler.wav"])
+  expect after[..2] == before
+}
+
+test "a folder can hold more look-alikes than there are short tags" {
+  set_time_limit(120s)
+  var taken = Set<Text>()
+  for number in 0..50_000 {
+    wish = Wish { source: "take {number} song.wav", is_folder: false }
+    name = first_free_name(:player, wish, taken).name
+    expect is_legal(:player, name) and taken.add(name)
+  }
+}
+
+table Piece | text: Str {
+  lower     | "song"
+  upper     | "SONG"
+  dot       | "."
+  space     | " "
+  extension | ".wav"
+  accent    | "é"
+  control   | "\n"
+  long      | "a very long description of where and when this bird was heard, and by whom"
+}
+
+test "names are legal, unique, and the same in any order" (
+  device: Device,
+  spellings: List<List<Piece>>,
+  others: List<Text>,
+) {
+  sources =
+    Set.of(spellings.map(pieces => pieces.map(piece => piece.text).join("")) + others).keys()
+  wishes = sources.map(source => Wish { source, is_folder: source.size % 3 == 0 })
+  named = assign(device, wishes)
+  expect named.all(entry => is_legal(device, entry.name))
+  expect Set.of(named.map(entry => entry.name)).size == sources.size
+  expect named.map(entry => entry.wish.source).sorted() == sources.sorted()
+  expect assign(device, wishes.reversed()) == named
+}
