@@ -6,3 +6,26 @@ pub table Device | format_name: Str | unit_size: Int | max_depth: Int {
   player         | "WREN"           | 3072           | 2
   tablet         | "HERON"          | 4096           | 8
 }
+
+// The devices that something is meant for, and where it may start. Neither unit divides the other,
+// so the two formats agree on a boundary only every four clusters, or three blocks.
+pub table Audience | alignment: Int {
+  player           | 3072
+  tablet           | 4096
+  both             | 12_288
+}
+
+pub table Audience.includes(self, device: Device) -> Bool {
+  :both   | _       => true
+  :player | :player => true
+  :tablet | :tablet => true
+  _       | _       => false
+}
+
+pub fn Audience.joined(self, other: Audience) -> Audience {
+  claim every device: Device {
+    result.includes(device) == (@includes(device) or other.includes(device))
+  }
+
+  if self == other { self } else { :both }
+}
