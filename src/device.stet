@@ -7,6 +7,10 @@ pub table Device | format_name: Str | unit_size: Int | max_depth: Int {
   tablet         | "HERON"          | 4096           | 8
 }
 
+pub fn Device.other(self) -> Device {
+  if self is :player { :tablet } else { :player }
+}
+
 // The devices that something is meant for, and where it may start. Neither unit divides the other,
 // so the two formats agree on a boundary only every four clusters, or three blocks.
 pub table Audience | alignment: Int {

@@ -1,0 +1,102 @@
+// A format's record of which of its units are in use.
+//
+// It's two bitmaps. `own` has the units that hold this format's files and tables. `reserved` has
+// those that share any byte with a unit of the other format's. A unit is free if it's in neither,
+// so a device that deletes a shared file, and clears its own bits, still can't write over the
+// other's.
+import ./device { Device }
+import ./layout { Layout, Offset }
+
+pub data UnitMap { own: Bitmap, reserved: Bitmap }
+
+// The last cluster may run past the end of the card. It's never free, as the tablet's label is
+// there.
+pub fn unit_count(device: Device, card_size: Offset) -> Size {
+  card_size.ceil_div(device.unit_size)
+}
+
+pub fn encoded_size(device: Device, card_size: Offset) -> Size {
+  2 * unit_count(device, card_size).ceil_div(8)
+}
+
+pub fn of(device: Device, layout: Layout) -> UnitMap {
+  // No byte of a unit that either device uses is in a unit that this one regards as free.
+  claim every region in layout.regions {
+    every user: Device {
+      if region.item.audience.includes(user) {
+        every byte in region.start..region.start + region.item.size_on(user) {
+          not result.is_free(byte / device.unit_size)
+        }
+      }
+    }
+  }
+
+  UnitMap {
+    own: touched(device, layout, device),
+    reserved: touched(device, layout, device.other()),
+  }
+}
+
+pub fn UnitMap.is_free(self, unit: Int) -> Bool { not @own.has(unit) and not @reserved.has(unit) }
+
+pub fn UnitMap.encode(self) -> List<u8> { @own.bytes + @reserved.bytes }
+
+pub fn decode(bytes: [u8]) -> UnitMap {
+  half = bytes.size / 2
+  UnitMap { own: Bitmap { bytes: bytes[..half] }, reserved: Bitmap { bytes: bytes[half..] } }
+}
+
+// Returns the units of `device` that have any byte in a unit that `user` uses.
+fn touched(device: Device, layout: Layout, user: Device) -> Bitmap {
+  claim every region in layout.regions {
+    if region.item.audience.includes(user) {
+      every byte in region.start..region.start + region.item.size_on(user) {
+        result.has(byte / device.unit_size)
+      }
+    }
+  }
+
+  var units = Bitmap { bytes: List.filled(encoded_size(device, layout.size) / 2, u8(0)) }
+  for region in layout.regions {
+    if not region.item.audience.includes(user) { continue }
+    end = region.start + region.item.size_on(user)
+    units.add_range(region.start / device.unit_size, end.ceil_div(device.unit_size))
+  }
+
+  units
+}
+
+// The lowest bit of the first byte is number 0.
+pub type Bitmap { bytes: List<u8> }
+
+pub fn Bitmap.has(self, number: Int) -> Bool {
+  0 <= number < 8 * @bytes.size and has_bit(@bytes[number / 8], number % 8)
+}
+
+fn Bitmap.add_range(edit self, from: Size, to: Size) {
+  require from <= to <= 8 * @bytes.size
+  claim every number: Int {
+    @has(number) == (from <= number < to or (old self).has(number))
+  }
+
+  for next in from..to {
+    invariant @bytes.size == (old @bytes).size
+    invariant every number: Int {
+      @has(number) == (from <= number < next or (old self).has(number))
+    }
+
+    @bytes[next / 8] = with_bit(@bytes[next / 8], next % 8)
+  }
+}
+
+type Bit = Int where 0 <= it < 8
+
+fn has_bit(byte: u8, bit: Bit) -> Bool { (byte >> bit) & 1 == 1 }
+
+fn with_bit(byte: u8, bit: Bit) -> u8 {
+  claim every other in 0..8 {
+    has_bit(result, other) == (other == bit or has_bit(byte, other))
+  } by bits
+
+  byte | (u8(1) << bit)
+}
