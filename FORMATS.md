@@ -44,3 +44,29 @@ The header is at byte 0. The map follows it directly, and then the records.
 | `F` for a file, or `D` for a folder | 1 |
 | a file's first cluster, or the number of a folder's first entry's record | 4 |
 | a file's size, or how many entries a folder has | 4 |
+
+## HERON
+The label is at the start of the card's last block. The tables are the map and then the records.
+They start on a block, and end in the block before the label's.
+
+| Label | Bytes |
+|-|-|
+| `HERONFS1` | 8 |
+| blocks on the card | 4 |
+| the tables' first block | 4 |
+| the tables' size | 8 |
+| checksum of the tables | 4 |
+| checksum of the 28 bytes above | 4 |
+
+| Record | Bytes |
+|-|-|
+| the number of its folder's record, which is 0 for the root | 4 |
+| 1 for a file, or 0 for a folder | 1 |
+| the name's size | 1 |
+| name | that many |
+| a file's first block | 4, or none for a folder |
+| a file's size | 8, or none for a folder |
+| a file's checksum | 4, or none for a folder |
+
+A name can't be `.` or `..`, or contain `/`, an ASCII control character or a code point from U+10FE00
+on. Names that differ only in case are different names.
