@@ -7,6 +7,7 @@ import system
 import ./card
 import ./image
 import ./layout { CardSize }
+import ./selection { Pattern, Selection }
 import ./source
 
 // Builds a card that an old field player and a modern tablet can both read.
@@ -14,11 +15,18 @@ type Command =
   | build(folder: cli.File, card: cli.File, BuildOptions)  // put a folder tree on a new card
 
 data BuildOptions {
-  size: SizeOption?,  // the card's size, such as 64M; by default, just what's needed
+  size: SizeOption?,           // the card's size, such as 64M; by default, just what's needed
+  player_only: List<Pattern>,  // keep these files or folders from the tablet
+  tablet_only: List<Pattern>,  // keep these files or folders from the player
 }
 
 Command is cli.Cli
-BuildOptions is cli.Cli { size as "--size SIZE" }
+
+BuildOptions is cli.Cli {
+  size as "--size SIZE",
+  player_only as "--player-only PATTERN",
+  tablet_only as "--tablet-only PATTERN"
+}
 
 type SizeOption { bytes: CardSize }
 
@@ -40,7 +48,13 @@ fn build(folder: Path, card_path: Path, options: BuildOptions) {
     fail error.other("the card can't be inside the folder that it's built from")
   }
 
-  planned = card.plan(source.scan(tree, source.list(tree)), options.size?.bytes)
+  paths = source.list(tree)
+  selection = Selection { player_only: options.player_only, tablet_only: options.tablet_only }
+  for pattern in selection.unused(paths) {
+    io.print_error("twocard: warning: no file matches {pattern}")
+  }
+
+  planned = card.plan(source.scan(tree, paths, selection), options.size?.bytes)
   image.write(planned, tree, card_path)
 }
 

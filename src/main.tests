@@ -57,6 +57,18 @@ test "a tree that can't be built is refused" with scenarios {
   })
 }
 
+test "patterns that contradict each other are refused, and an idle one gets a warning"
+    with scenarios {
+  with_tool(() => {
+    expect run_command("build in card --player-only Owls --tablet-only *.jpg")
+      == failure("Owls/photo.jpg: matches both --player-only and --tablet-only")
+    expect run_command("build in card --tablet-only [").exit_code == 2
+
+    result = run_command("build in card --tablet-only *.jpg --tablet-only *.png")
+    expect result.exit_code == 0 and result.stderr == "twocard: warning: no file matches *.png\n"
+  })
+}
+
 test "whatever fails, the card is the old one or the new one" with scenarios {
   with_tool(() => {
     expect run_command("build in card").exit_code == 0

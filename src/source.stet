@@ -5,6 +5,7 @@ import error
 import io
 import sha256 { Sha256 }
 import ./contents { Fingerprint, Scanned }
+import ./selection { Selection }
 
 // Returns the path of every file in the tree. Anything else but a folder is refused, since leaving
 // it out could lose a recording.
@@ -23,10 +24,10 @@ pub fn list(tree: io.Folder) -> List<Text> {
   paths
 }
 
-pub fn scan(tree: io.Folder, paths: [Text]) -> List<Scanned> {
+pub fn scan(tree: io.Folder, paths: [Text], selection: Selection) -> List<Scanned> {
   cores.map(paths, path => Scanned {
     path,
-    audience: :both,
+    audience: selection.audience_of(path),
     fingerprint: fingerprint_of(tree.open(path)),
   })
 }
