@@ -7,6 +7,7 @@ import system
 import ./card
 import ./image
 import ./layout { CardSize }
+import ./report
 import ./selection { Pattern, Selection }
 import ./source
 
@@ -18,6 +19,7 @@ data BuildOptions {
   size: SizeOption?,           // the card's size, such as 64M; by default, just what's needed
   player_only: List<Pattern>,  // keep these files or folders from the tablet
   tablet_only: List<Pattern>,  // keep these files or folders from the player
+  map: Bool,                   // also list what's at each offset of the card
 }
 
 Command is cli.Cli
@@ -56,6 +58,7 @@ fn build(folder: Path, card_path: Path, options: BuildOptions) {
 
   planned = card.plan(source.scan(tree, paths, selection), options.size?.bytes)
   image.write(planned, tree, card_path)
+  io.write_stdout(report.of_build(planned, options.map))
 }
 
 fn run(command: Command) {

@@ -36,6 +36,56 @@ test "a card has both formats, and one copy of each recording" with scenarios {
   })
 }
 
+test "the report lists renamed entries, and accounts for every byte" with scenarios {
+  with_tool(() => {
+    expect run_command("build in card --tablet-only *.jpg --size 64K --map").stdout == """
+      The player sees 3 files (23 bytes).
+      The tablet sees 4 files (32 bytes).
+      Storing each content once saved 32 bytes.
+
+      Renamed for the player (WREN): 4
+        Owls/ -> OWLS/ (upper case)
+        Owls/Barn/Young/ -> OWLS/YOUNG/ (too deep, upper case)
+        Owls/Barn/Young/hiss.wav -> OWLS/YOUNG/HISS.WAV (upper case)
+        Owls/Tawny Owl.wav -> OWLS/TAOW~3OW.WAV (name doesn't fit)
+
+      Renamed for the tablet (HERON): 0
+
+      Space                         bytes   share
+        files for both                 14    0.0%
+        files for the player only       0    0.0%
+        files for the tablet only       9    0.0%
+        player's tables               150    0.2%
+        tablet's tables and label     199    0.3%
+        padding after files        12,265   18.7%
+        padding after tables       10,915   16.7%
+        padding for alignment      13,312   20.3%
+        free                       28,672   43.8%
+      The whole card               65,536  100.0%
+        of which padding           36,492   55.7%
+
+      Offset   Bytes  Use
+           0     150  player's tables
+         150   2,922  padding after tables
+       3,072   1,024  padding for alignment
+       4,096       9  files for the tablet only: Owls/photo.jpg
+       4,105   4,087  padding after files
+       8,192   4,096  padding for alignment
+      12,288       9  files for both: BEST.WAV
+      12,297   4,087  padding after files
+      16,384   8,192  padding for alignment
+      24,576       5  files for both: Owls/Barn/Young/hiss.wav
+      24,581   4,091  padding after files
+      28,672  28,672  free
+      57,344     167  tablet's tables and label
+      57,511   3,929  padding after tables
+      61,440      32  tablet's tables and label
+      61,472   4,064  padding after tables
+
+      """
+  })
+}
+
 test "--size sets the card's size" with scenarios {
   with_tool(() => {
     expect run_command("build in card --size 100K").exit_code == 0 and card_bytes().size == 102_400

@@ -65,3 +65,15 @@ fn is_on_card(file: File, device: Device, card_size: CardSize) -> Bool {
   if file.size == 0 { return file.start == 0 }
   file.start % device.unit_size == 0 and file.start + file.size <= card_size
 }
+
+// Returns each record's path from the root, in the records' order.
+pub fn Volume.paths(self) -> List<Text> {
+  var paths = List<Text>()
+  for record in @records {
+    paths.push(
+      if record.parent == 0 { record.name } else { "{paths[record.parent]}/{record.name}" }
+    )
+  }
+
+  paths
+}
