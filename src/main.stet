@@ -5,8 +5,10 @@ import io
 import settings
 import system
 import ./card
+import ./device { Device }
 import ./image
 import ./layout { CardSize }
+import ./reader
 import ./report
 import ./selection { Pattern, Selection }
 import ./source
@@ -14,6 +16,10 @@ import ./source
 // Builds a card that an old field player and a modern tablet can both read.
 type Command =
   | build(folder: cli.File, card: cli.File, BuildOptions)  // put a folder tree on a new card
+  // list the offset, size and path of each file that a device sees
+  | list(card: cli.File, ReadOptions)
+  // copy what a device sees into a new folder
+  | extract(card: cli.File, folder: cli.File, ReadOptions)
 
 data BuildOptions {
   size: SizeOption?,           // the card's size, such as 64M; by default, just what's needed
@@ -22,7 +28,12 @@ data BuildOptions {
   map: Bool,                   // also list what's at each offset of the card
 }
 
+data ReadOptions {
+  device: Device,  // whose format to read
+}
+
 Command is cli.Cli
+ReadOptions is cli.Cli { device as "--as" }
 
 BuildOptions is cli.Cli {
   size as "--size SIZE",
@@ -64,6 +75,10 @@ fn build(folder: Path, card_path: Path, options: BuildOptions) {
 fn run(command: Command) {
   match command {
     :build(folder, card_file, options) => build(folder.path(), card_file.path(), options)
+    :list(card_file, options) =>
+      io.write_stdout(report.listing(reader.read_volume(io.open(card_file.path()), options.device)))
+    :extract(card_file, folder, options) =>
+      reader.extract(io.open(card_file.path()), options.device, folder.path())
   }
 }
 

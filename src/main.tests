@@ -1,6 +1,9 @@
 // These tests run the real main on a simulated machine.
+import ./device { Audience }
+import ./samples { NearBoundary }
 import server/scenarios {
   CommandResult, check_all_or_nothing, check_concurrent, read_file_bytes, run_command, write_file,
+  write_file,
 }
 
 fn with_tool(scene: fn()) {
@@ -128,4 +131,75 @@ test "whatever fails, the card is the old one or the new one" with scenarios {
 
 test "two builds at once leave one whole card" with scenarios {
   with_tool(() => check_concurrent("build in card", "build other card"))
+}
+
+test "both directories point to the same copy" with scenarios {
+  with_tool(() => {
+    expect run_command("build in card --tablet-only *.jpg").exit_code == 0
+    expect run_command("list card --as player").stdout
+      == "12288  9  BEST.WAV\n12288  9  OWLS/TAOW~3OW.WAV\n24576  5  OWLS/YOUNG/HISS.WAV\n"
+    expect run_command("list card --as tablet").stdout == """
+      12288  9  BEST.WAV
+      24576  5  Owls/Barn/Young/hiss.wav
+      12288  9  Owls/Tawny Owl.wav
+       4096  9  Owls/photo.jpg
+
+      """
+  })
+}
+
+test "each device gets back exactly the files that were meant for it" (
+  wanted: List<(Audience, NearBoundary, Bool)>,
+  device: Device,
+) with scenarios {
+  set_time_limit(120s)
+  paths = List.filled_by(wanted.size, i => "{wanted[i].0.name.upper_ascii()}/{i}.WAV")
+  recordings = wanted.map(
+    ((_, near, is_loud)) => List.filled_by(
+      near.size(),
+      i => u8(i % 127 + 1) + if is_loud { 128 } else { 0 },
+    )
+  )
+
+  with_tool(() => {
+    write_file("tree/EMPTY", "")
+    for i, path in paths { write_file("tree/{path}", recordings[i]) }
+    expect run_command("build tree card --player-only PLAYER --tablet-only TABLET").exit_code == 0
+    expect run_command("extract card out --as {device}") == CommandResult {}
+
+    expect card_bytes("out/EMPTY").is_empty()
+    for i, path in paths {
+      is_meant = wanted[i].0 is :both or wanted[i].0.name == device.name
+      expect read_file_bytes("out/{path}") == if is_meant { some(recordings[i]) } else { none }
+    }
+  })
+}
+
+test "extract overwrites nothing, and writes no damaged recording" with scenarios {
+  with_tool(() => {
+    expect run_command("build in card").exit_code == 0
+    expect run_command("extract card other --as tablet")
+      == failure(`"other": the folder isn't empty`)
+
+    var bytes = card_bytes()
+    bytes[12_288] ^= 1
+    write_file("card", bytes)
+    expect run_command("extract card out --as tablet")
+      == failure(`"card": BEST.WAV doesn't match its checksum`)
+    expect read_file_bytes("out/BEST.WAV") is none
+  })
+}
+
+test "each reader needs only its own tables" with scenarios {
+  with_tool(() => {
+    expect run_command("build in card").exit_code == 0
+    var bytes = card_bytes()
+    bytes[0] = 0
+    write_file("card", bytes)
+    expect run_command("list card --as tablet").exit_code == 0
+    expect run_command("list card --as player")
+      == failure(`"card": the player can't read this card: its tables weren't found`)
+    expect run_command("list other/a.wav --as player")
+      == failure(`"other/a.wav": no card has this size`)
+  })
 }

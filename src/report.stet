@@ -1,10 +1,11 @@
-// The text that a build prints.
+// The text that the commands print.
 import printf
 import unicode
 import ./account { Piece, Use }
 import ./card { Card }
 import ./device { Device }
 import ./directory { Entry }
+import ./volume { Volume }
 
 pub fn of_build(card: Card, with_map: Bool) -> Text {
   pieces = account.pieces(card.layout)
@@ -82,5 +83,17 @@ fn map(card: Card, pieces: [Piece]) -> Text {
     rows.push([piece.start.with_commas(), piece.size.with_commas(), use])
   }
 
+  unicode.format_table(rows, [:right, :right])
+}
+
+// Lists each file's offset on the card, size and path.
+pub fn listing(volume: Volume) -> Text {
+  paths = volume.paths()
+  var rows = List<List<Text>>()
+  for at, record in volume.records {
+    if record.file is some(file) { rows.push(["{file.start}", "{file.size}", paths[at]]) }
+  }
+
+  rows.sort_by(row => row[2][..])
   unicode.format_table(rows, [:right, :right])
 }

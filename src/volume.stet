@@ -10,7 +10,7 @@ pub data File { start: Offset, size: Offset, checksum: u32? = none }
 // `parent` is the position of its folder's record, and `file` is none for a folder.
 pub data Record { parent: Size, name: Text, file: File? }
 
-pub table Damage | message: Str {
+pub table Damage | message: LogLine {
   not_found      | "its tables weren't found"
   wrong_size     | "its tables are for a card of another size"
   bad_checksum   | "its tables don't match their checksum"

@@ -1,0 +1,57 @@
+// Reads a card as one of the devices would, from that format's tables alone.
+import crc
+import error
+import io
+import ./device { Device }
+import ./heron
+import ./layout { CardSize }
+import ./volume { Damage, File, Volume }
+import ./wren
+
+pub fn read_volume(card: io.File, device: Device) -> Volume {
+  size = CardSize.of(card.size()) else fail error.other("{card.name}: no card has this size")
+  match device {
+    :player => wren.read(size, (at, count) => read_exactly(card, at, count))
+    :tablet => heron.read(size, (at, count) => read_exactly(card, at, count))
+  } catch Damage(damage) {
+    fail error.other("{card.name}: the {device} can't read this card: {damage.message}")
+  }
+}
+
+fn read_exactly(card: io.File, at: Size, count: Size) -> List<u8> {
+  card.read_exact(at, count) else fail card.error(:changed)
+}
+
+// Passes a file's bytes to `add`, and fails at the end if they don't match its checksum.
+pub fn read_file(card: io.File, path: Str, file: File, add: fn([u8]) fails io.Error) {
+  var size = 0, checksum = u32(0)
+  card.read_with(at: file.start, max_bytes: file.size, chunk => {
+    size += chunk.size
+    checksum = crc.crc32c(checksum, chunk)
+    add(chunk)
+  })
+
+  if size != file.size { fail card.error(:changed) }
+  if file.checksum is some(expected) and checksum != expected {
+    fail error.other("{card.name}: {path} doesn't match its checksum")
+  }
+}
+
+// Copies everything that the device sees into a folder that's new or empty.
+pub fn extract(card: io.File, device: Device, to: Path) {
+  seen = read_volume(card, device)
+  folder = io.Folder.open_or_create(to)
+  if not folder.list_names().is_empty() { fail folder.error("", :not_empty) }
+
+  // One sync at the end is much quicker than one for each file.
+  paths = seen.paths()
+  for at in 1..paths.size {
+    if seen.records[at].file is some(file) {
+      folder.save_with(paths[at], durable: false, add => read_file(card, paths[at], file, add))
+    } else {
+      folder.make_folders(paths[at], durable: false)
+    }
+  }
+
+  folder.sync_tree()
+}
