@@ -54,6 +54,21 @@ pub type Layout { pub readonly regions: List<Region> = [], pub readonly size: Of
     every j in 0..i { @regions[j].end() <= @regions[i].start }
   }
 
+// Returns none if any of the regions overlap, or are misaligned.
+pub fn Layout.of(take regions: List<Region>) -> Layout? {
+  regions.sort_by_int(region => region.start)
+  var layout = Layout {}
+  for region in regions {
+    if region.start < layout.size or region.start % region.item.audience.alignment != 0 {
+      return none
+    }
+
+    layout.place(region.item, not_before: region.start) catch TooLarge(_) { return none }
+  }
+
+  layout
+}
+
 // Lays out a card of at least `min_size` bytes, and makes it larger if it has to. `tables_size`
 // gives the bytes that a device's tables take on a card of some size.
 pub fn plan(

@@ -19,6 +19,7 @@ type Command =
   // list the offset, size and path of each file that a device sees
   | list(card: cli.File, ReadOptions)
   // copy what a device sees into a new folder
+  | check(card: cli.File)  // check both formats' tables, and the tablet's checksums
   | extract(card: cli.File, folder: cli.File, ReadOptions)
 
 data BuildOptions {
@@ -79,6 +80,10 @@ fn run(command: Command) {
       io.write_stdout(report.listing(reader.read_volume(io.open(card_file.path()), options.device)))
     :extract(card_file, folder, options) =>
       reader.extract(io.open(card_file.path()), options.device, folder.path())
+    :check(card_file) => {
+      reader.check(io.open(card_file.path()))
+      Console.print("The card is sound.")
+    }
   }
 }
 

@@ -203,3 +203,24 @@ test "each reader needs only its own tables" with scenarios {
       == failure(`"other/a.wav": no card has this size`)
   })
 }
+
+test "check notices a damaged recording" with scenarios {
+  with_tool(() => {
+    expect run_command("build in card --tablet-only *.jpg").exit_code == 0
+    expect run_command("check card") == CommandResult { stdout: "The card is sound.\n" }
+
+    var bytes = card_bytes()
+    bytes[4096] ^= 1
+    write_file("card", bytes)
+    expect run_command("check card") == failure(`"card": Owls/photo.jpg doesn't match its checksum`)
+  })
+}
+
+test "check notices tables that come from two different builds" with scenarios {
+  with_tool(() => {
+    expect run_command("build in a --size 64K").exit_code == 0
+    expect run_command("build other b --size 64K").exit_code == 0
+    write_file("card", card_bytes("a")[..3072] + card_bytes("b")[3072..])
+    expect run_command("check card") == failure(`"card": two files or tables overlap`)
+  })
+}

@@ -2,6 +2,7 @@
 import crc
 import error
 import io
+import ./audit
 import ./device { Device }
 import ./heron
 import ./layout { CardSize }
@@ -23,7 +24,7 @@ fn read_exactly(card: io.File, at: Size, count: Size) -> List<u8> {
 }
 
 // Passes a file's bytes to `add`, and fails at the end if they don't match its checksum.
-pub fn read_file(card: io.File, path: Str, file: File, add: fn([u8]) fails io.Error) {
+fn read_file(card: io.File, path: Str, file: File, add: fn([u8]) fails io.Error) {
   var size = 0, checksum = u32(0)
   card.read_with(at: file.start, max_bytes: file.size, chunk => {
     size += chunk.size
@@ -54,4 +55,20 @@ pub fn extract(card: io.File, device: Device, to: Path) {
   }
 
   folder.sync_tree()
+}
+
+// Fails unless both formats are readable and agree, and the tablet's files match their checksums.
+pub fn check(card: io.File) {
+  tablet = read_volume(card, :tablet)
+  audit.check(read_volume(card, :player), tablet) catch fault {
+    fail error.other("{card.name}: {fault}")
+  }
+
+  var checked = Set<File>()
+  for at, path in tablet.paths() {
+    file = tablet.records[at].file else continue
+    if checked.add(file) {
+      read_file(card, path, file, _ => {})
+    }
+  }
 }

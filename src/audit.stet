@@ -1,0 +1,64 @@
+// Checks that the two formats on a card can live together, from their tables alone.
+import ./device { Audience, Device }
+import ./heron
+import ./layout { Item, Layout, Offset, Purpose, Region }
+import ./unit_map
+import ./volume { Volume }
+import ./wren
+
+pub type Fault = overlap | wrong_map(Device)
+
+Fault is Shown {
+  fn text(self) -> LogLine {
+    match self {
+      :overlap => "two files or tables overlap"
+      :wrong_map(device) => "the {device}'s map doesn't match what the two formats use"
+    }
+  }
+}
+
+pub fn check(player: Volume, tablet: Volume) fails Fault {
+  regions = table_regions(player, tablet) + file_regions(player, tablet)
+  found = Layout.of(regions) else fail :overlap
+  if player.map != unit_map.of(:player, found) { fail :wrong_map(:player) }
+  if tablet.map != unit_map.of(:tablet, found) { fail :wrong_map(:tablet) }
+}
+
+fn table_regions(player: Volume, tablet: Volume) -> List<Region> {
+  card_size = tablet.card_size
+  records_size =
+    tablet.records.sum(record => heron.record_size(record.name, record.file is not none))
+  tablet_size = heron.tables_size(card_size, records_size)
+  [
+    region(:player_tables, :player, 0, wren.tables_size(card_size, player.records.size)),
+    region(:tablet_tables, :tablet, heron.tables_start(card_size, tablet_size), tablet_size),
+    region(:tablet_label, :tablet, heron.label_start(card_size), layout.label_size),
+  ]
+}
+
+// Records share a region only if they agree on both its start and its size.
+fn file_regions(player: Volume, tablet: Volume) -> List<Region> {
+  var users = Map<(Offset, Offset), Audience>()
+  add_files(edit users, player, :player)
+  add_files(edit users, tablet, :tablet)
+
+  var regions = List<Region>()
+  for (start, size), audience in users {
+    regions.push(region(:content(regions.size), audience, start, size))
+  }
+
+  regions
+}
+
+fn add_files(edit users: Map<(Offset, Offset), Audience>, volume: Volume, user: Audience) {
+  for record in volume.records {
+    file = record.file else continue
+    if file.size == 0 { continue }
+    edit audience = users.get_or_insert((file.start, file.size), user)
+    audience = audience.joined(user)
+  }
+}
+
+fn region(purpose: Purpose, audience: Audience, start: Offset, size: Size) -> Region {
+  Region { item: Item { purpose, audience, size }, start }
+}
