@@ -15,12 +15,14 @@ import ./source
 
 // Builds a card that an old field player and a modern tablet can both read.
 type Command =
-  | build(folder: cli.File, card: cli.File, BuildOptions)  // put a folder tree on a new card
+  // put a folder tree on a new card
+  | build(folder: cli.File, card: cli.File, BuildOptions)
   // list the offset, size and path of each file that a device sees
   | list(card: cli.File, ReadOptions)
   // copy what a device sees into a new folder
-  | check(card: cli.File)  // check both formats' tables, and the tablet's checksums
   | extract(card: cli.File, folder: cli.File, ReadOptions)
+  // check both formats' tables, and the tablet's checksums
+  | check(card: cli.File)
 
 data BuildOptions {
   size: SizeOption?,           // the card's size, such as 64M; by default, just what's needed
