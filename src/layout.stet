@@ -22,7 +22,11 @@ pub data Region { item: Item, start: Offset }
 pub type TooLarge {}
 
 // The bytes that one of the item's devices gives it, which are a whole number of its units.
-pub fn Item.size_on(self, device: Device) -> Int { @size.round_up(device.unit_size) }
+pub fn Item.size_on(self, device: Device) -> Int {
+  claim result % device.unit_size == 0 and @size <= result < @size + device.unit_size
+
+  @size.round_up(device.unit_size)
+}
 
 // The bytes that nothing else may use. A device owns the whole of a file's last unit.
 pub fn Item.footprint(self) -> Int {
