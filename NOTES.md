@@ -16,4 +16,24 @@
 4. Neither device regards a block of the other's as free.
 5. No two entries of a folder have the same name, and the same tree always gets the same names.
 6. The report accounts for every byte of the card.
-7. A build that fails leaves the old card as it was, and a damaged card never crashes a reader.
+7. A build that fails never leaves half a card, and a damaged card never crashes a reader.
+
+## Other rules
+- A name that fits the player once it's in upper case is kept that way. Any other becomes up to four
+  letters, `~`, and a tag that's a hash of its path in the tree, so moving it changes its tag. The
+  letters are two from the first word and two from the last, or four from a single word.
+- A name that doesn't fit the tablet is cut, and gets the same kind of tag before its extension.
+  Characters that the tablet can't have become `_`.
+- When two entries want one name, one that needs no change wins, then the one from the shallower
+  folder, and then the first by path. The other gets a tag.
+- A folder that would hold nothing for a device is left off that device. Hidden files are included.
+- A link, a pipe or a device in the tree stops the build, as does a file that changes while it's read.
+- A file that matches both `--player-only` and `--tablet-only` stops the build, and so does one of
+  4 GiB or more that's meant for the player. A pattern that matches nothing gets a warning.
+- `build` replaces whatever file CARD names, but CARD can't be inside FOLDER. The report is printed
+  after the card is saved.
+- Without `--size`, a card is as large as its layout needs. The packing is greedy, so a smaller
+  layout may exist.
+- `extract` needs a new or empty folder. It stops at the first damaged file, and leaves those before it.
+- The player's format has no checksums for files, so damage to a file that only the player sees
+  goes unnoticed, and `extract --as player` doesn't notice damage to any file.
