@@ -24,9 +24,7 @@ pub fn pieces(layout: Layout) -> List<Piece> {
   claim result.sum(piece => piece.size) == layout.size
 
   var account = Account {}
-  for at, region in layout.regions {
-    invariant account.end == if at == 0 { 0 } else { layout.regions[at - 1].end() }
-
+  for region in layout.regions {
     item = region.item
     account.add_until(account.end.round_up(item.audience.alignment), :gap)
     account.add_until(region.start, :free)

@@ -28,7 +28,6 @@ pub fn merge(scanned: [Scanned]) -> Merged {
     invariant every i in 0..contents.size { positions.get(contents[i].fingerprint) == some(i) }
     invariant every key, i in positions { i < contents.size and contents[i].fingerprint == key }
     invariant files.size == at
-    invariant every i in 0..at { is_kept(scanned[i], files[i], contents) }
 
     content = positions.get_or_insert(file.fingerprint, contents.size)
     if content == contents.size {

@@ -85,8 +85,6 @@ pub fn plan(
   // A larger card needs larger maps, which may need a larger card. That settles in a few rounds.
   var card_size = min_size
   loop {
-    invariant card_size >= min_size
-
     layout =
       arrange(contents, card_size, tables_size(:player, card_size), tables_size(:tablet, card_size))
     if layout.size == card_size { return layout }

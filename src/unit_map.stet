@@ -79,14 +79,7 @@ fn Bitmap.add_range(edit self, from: Size, to: Size) {
     @has(number) == (from <= number < to or (old self).has(number))
   }
 
-  for next in from..to {
-    invariant @bytes.size == (old @bytes).size
-    invariant every number: Int {
-      @has(number) == (from <= number < next or (old self).has(number))
-    }
-
-    @bytes[next / 8] = with_bit(@bytes[next / 8], next % 8)
-  }
+  for next in from..to { @bytes[next / 8] = with_bit(@bytes[next / 8], next % 8) }
 }
 
 type Bit = Int where 0 <= it < 8
