@@ -5,7 +5,7 @@
 // so a device that deletes a shared file, and clears its own bits, still can't write over the
 // other's.
 import ./device { Device }
-import ./layout { Layout, Offset }
+import ./layout { Layout, Offset, Region }
 
 pub data UnitMap { own: Bitmap, reserved: Bitmap }
 
@@ -31,10 +31,51 @@ pub fn of(device: Device, layout: Layout) -> UnitMap {
     }
   }
 
+  // The reserved bits alone cover the other device's units, so clearing its own bits, as it does to
+  // delete a shared file, never lets a device write over them.
+  claim every region in layout.regions {
+    every user: Device {
+      if user != device and region.item.audience.includes(user) {
+        every byte in region.start..region.start + region.item.size_on(user) {
+          result.reserved.has(byte / device.unit_size)
+        }
+      }
+    }
+  }
+
+  // Each bitmap has what FORMATS.md says and nothing more, so all the rest of the card is free.
+  claim every unit: Int {
+    result.own.has(unit) == touches(layout.regions, device, device, unit)
+  }
+
+  claim every unit: Int {
+    every user: Device {
+      if user != device {
+        result.reserved.has(unit) == touches(layout.regions, user, device, unit)
+      }
+    }
+  }
+
+  claim result.fits(device, layout.size)
+
   UnitMap {
     own: touched(device, layout, device),
     reserved: touched(device, layout, device.other()),
   }
+}
+
+// Whether this unit of `device` shares a byte with a unit that `user` has for one of the regions.
+pub spec fn touches(regions: [Region], user: Device, device: Device, unit: Int) -> Bool {
+  any region in regions {
+    region.item.audience.includes(user)
+      and region.start < (unit + 1) * device.unit_size
+      and unit * device.unit_size < region.start + region.item.size_on(user)
+  }
+}
+
+// Whether each bitmap has just enough bytes for the card's units.
+pub fn UnitMap.fits(self, device: Device, card_size: Offset) -> Bool {
+  @own.bytes.size == @reserved.bytes.size and 2 * @own.bytes.size == encoded_size(device, card_size)
 }
 
 pub fn UnitMap.is_free(self, unit: Int) -> Bool { not @own.has(unit) and not @reserved.has(unit) }
@@ -48,16 +89,19 @@ pub fn decode(bytes: [u8]) -> UnitMap {
 
 // Returns the units of `device` that have any byte in a unit that `user` uses.
 fn touched(device: Device, layout: Layout, user: Device) -> Bitmap {
-  claim every region in layout.regions {
-    if region.item.audience.includes(user) {
-      every byte in region.start..region.start + region.item.size_on(user) {
-        result.has(byte / device.unit_size)
-      }
-    }
+  claim every unit: Int {
+    result.has(unit) == touches(layout.regions, user, device, unit)
   }
 
+  claim 2 * result.bytes.size == encoded_size(device, layout.size)
+
   var units = Bitmap { bytes: List.filled(encoded_size(device, layout.size) / 2, u8(0)) }
-  for region in layout.regions {
+  for at, region in layout.regions {
+    invariant 2 * units.bytes.size == encoded_size(device, layout.size)
+    invariant every unit: Int {
+      units.has(unit) == touches(layout.regions[..at], user, device, unit)
+    }
+
     if not region.item.audience.includes(user) { continue }
     end = region.start + region.item.size_on(user)
     units.add_range(region.start / device.unit_size, end.ceil_div(device.unit_size))
@@ -75,6 +119,7 @@ pub fn Bitmap.has(self, number: Int) -> Bool {
 
 fn Bitmap.add_range(edit self, from: Size, to: Size) {
   require from <= to <= 8 * @bytes.size
+  claim @bytes.size == old @bytes.size
   claim every number: Int {
     @has(number) == (from <= number < to or (old self).has(number))
   }
