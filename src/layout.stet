@@ -58,6 +58,35 @@ pub type Layout { pub readonly regions: List<Region> = [], pub readonly size: Of
     every j in 0..i { @regions[j].end() <= @regions[i].start }
   }
 
+// How many regions this item has.
+pub spec fn Layout.places_of(self, item: Item) -> Int {
+  @regions.count(region => region.item == item)
+}
+
+// Whether each of the contents has one region, and the only others are the tables of these sizes
+// and the label, each where its device looks for it.
+pub spec fn Layout.is_card_of(
+  self,
+  contents: [Item],
+  player_tables: Size,
+  tablet_tables: Size,
+) -> Bool {
+  front = Item { purpose: :player_tables, audience: :player, size: player_tables }
+  back = Item { purpose: :tablet_tables, audience: :tablet, size: tablet_tables }
+  label = Item { purpose: :tablet_label, audience: :tablet, size: label_size }
+  last = @regions.size - 1
+  block_size = Device.tablet.unit_size
+
+  last >= 2
+    and @size % block_size == 0
+    and (@regions[0].item == front and @regions[0].start == 0)
+    and (@regions[last].item == label and @regions[last].start == @size - block_size)
+    and (@regions[last - 1].item == back and @regions[last - 1].end() == @regions[last].start)
+    and every item: Item {
+      @places_of(item) == contents.count_of(item) + [front, back, label].count_of(item)
+    }
+}
+
 // Returns none if any of the regions overlap, or are misaligned.
 pub fn Layout.of(take regions: List<Region>) -> Layout? {
   regions.sort_by_int(region => region.start)
@@ -81,6 +110,13 @@ pub fn plan(
   tables_size: fn(Device, CardSize) -> Size,
 ) -> Layout {
   claim if succeeds { result.size >= min_size }
+  claim if succeeds {
+    result.is_card_of(
+      contents,
+      tables_size(:player, result.size),
+      tables_size(:tablet, result.size),
+    )
+  }
 
   // A larger card needs larger maps, which may need a larger card. That settles in a few rounds.
   var card_size = min_size
@@ -100,31 +136,56 @@ fn arrange(
   tablet_tables: Size,
 ) -> Layout {
   claim if succeeds { result.size >= card_size }
+  claim if succeeds { result.is_card_of(contents, player_tables, tablet_tables) }
 
   var layout = Layout {}, fillers = Fillers {}, large = List<Item>()
-  for item in contents {
+  for at, item in contents {
+    invariant every each: Item {
+      fillers.count_of(each) + large.count_of(each)
+        == if each.audience is :both { 0 } else { contents[..at].count_of(each) }
+    }
+
     if item.audience is :both { continue }
     if item.footprint() < Audience.both.alignment { fillers.add(item) } else { large.push(item) }
   }
 
-  layout.place(Item { purpose: :player_tables, audience: :player, size: player_tables })
-  for item in contents {
+  front = Item { purpose: :player_tables, audience: :player, size: player_tables }
+  layout.place(front)
+  for at, item in contents {
+    invariant layout.regions.first() == Region { item: front, start: 0 }
+    invariant every each: Item {
+      if each.audience is :both { fillers.count_of(each) == 0 }
+    }
+
+    invariant every each: Item {
+      layout.places_of(each) + fillers.count_of(each) + large.count_of(each)
+        == [front].count_of(each)
+          + if each.audience is :both {
+            contents[..at].count_of(each)
+          } else {
+            contents.count_of(each)
+          }
+    }
+
     if item.audience is not :both { continue }
-    while fillers.take_best(layout.size) is some(filler) { layout.place(filler) }
+    layout.fill_gap(edit fillers)
     layout.place(item)
   }
 
   rest = large + fillers.remaining()
-  for audience in [Audience.player, Audience.tablet] {
-    for item in rest {
-      if item.audience == audience { layout.place(item) }
-    }
-  }
+  layout.place_all(rest, :player)
+  layout.place_all(rest, :tablet)
 
   tables = Item { purpose: :tablet_tables, audience: :tablet, size: tablet_tables }
   label = Item { purpose: :tablet_label, audience: :tablet, size: label_size }
   layout.place(tables, not_before: card_size - label.footprint() - tables.footprint())
+  spec before = layout
+  prove layout.size % 4096 == 0
+  prove layout.regions[layout.regions.size - 1].item == tables
+    and layout.regions[layout.regions.size - 1].end() == layout.size
   layout.place(label)
+  prove layout.regions == before.regions + [Region { item: label, start: before.size }]
+  prove layout.size == before.size + 4096
   layout
 }
 
@@ -133,6 +194,12 @@ pub const label_size = 32  // The tablet's label is at the start of the card's l
 // Puts the item at the first place that suits it, after everything that's already placed.
 fn Layout.place(edit self, item: Item, not_before: Int = 0) {
   claim if succeeds { @size >= max(old @size, not_before) + item.footprint() }
+  claim (old @regions).is_prefix_of(@regions)
+  claim if succeeds {
+    every each: Item {
+      @places_of(each) == (old self).places_of(each) + [item].count_of(each)
+    }
+  }
 
   start = max(@size, not_before).round_up(item.audience.alignment)
   end = Offset.of(start + item.footprint()) else fail TooLarge {}
@@ -140,16 +207,67 @@ fn Layout.place(edit self, item: Item, not_before: Int = 0) {
   @size = end
 }
 
+// Places as many of the fillers as fit before the next place for a shared file.
+fn Layout.fill_gap(edit self, edit fillers: Fillers) {
+  claim (old @regions).is_prefix_of(@regions)
+  claim every each: Item { fillers.count_of(each) <= (old fillers).count_of(each) }
+  claim if succeeds {
+    every each: Item {
+      @places_of(each) + fillers.count_of(each)
+        == (old self).places_of(each) + (old fillers).count_of(each)
+    }
+  }
+
+  while fillers.take_best(@size) is some(filler) { @place(filler) }
+}
+
+// Places those of the items that have this audience.
+fn Layout.place_all(edit self, items: [Item], audience: Audience) {
+  claim (old @regions).is_prefix_of(@regions)
+  claim if succeeds {
+    every each: Item {
+      @places_of(each)
+        == (old self).places_of(each)
+          + if each.audience == audience { items.count_of(each) } else { 0 }
+    }
+  }
+
+  for at, item in items {
+    invariant (old @regions).is_prefix_of(@regions)
+    invariant every each: Item {
+      @places_of(each)
+        == (old self).places_of(each)
+          + if each.audience == audience { items[..at].count_of(each) } else { 0 }
+    }
+
+    if item.audience == audience { @place(item) }
+  }
+}
+
 // Items that are small enough for a gap, in a pile for each footprint. There are only five of
 // those (one to three clusters, and one or two blocks), so finding the best takes constant time.
 type Fillers { by_footprint: Map<Int, Deque<Item>> = Map() }
 
+spec fn Fillers.count_of(self, item: Item) -> Int {
+  claim result >= 0
+
+  @by_footprint.values().sum(pile => pile.items().count_of(item))
+}
+
 fn Fillers.add(edit self, item: Item) {
+  claim every each: Item {
+    @count_of(each) == (old self).count_of(each) + [item].count_of(each)
+  }
+
   @by_footprint.get_or_insert(item.footprint(), Deque()).push_back(item)
 }
 
 // Removes the largest item that fits between `at` and the next place for a shared file.
 fn Fillers.take_best(edit self, at: Offset) -> Item? {
+  claim every each: Item {
+    @count_of(each) == (old self).count_of(each) - if result == each { 1 } else { 0 }
+  }
+
   gap_end = at.round_up(Audience.both.alignment)
   var best = 0
   for footprint, pile in @by_footprint {
@@ -162,9 +280,16 @@ fn Fillers.take_best(edit self, at: Offset) -> Item? {
 }
 
 fn Fillers.remaining(self) -> List<Item> {
+  claim every each: Item { result.count_of(each) == @count_of(each) }
+
+  piles = @by_footprint.values()
   var items = List<Item>()
-  for _, pile in @by_footprint {
-    for item in pile { items.push(item) }
+  for at, pile in piles {
+    invariant every each: Item {
+      items.count_of(each) == piles[..at].sum(done => done.items().count_of(each))
+    }
+
+    items.append(pile.into_list())
   }
 
   items
