@@ -1,6 +1,6 @@
 // Says what each byte of the card is for. The card is written from these pieces, and the report is
 // added up from them, so the two can't disagree.
-import ./layout { Item, Layout, Purpose }
+import ./layout { Item, Layout, Purpose, Region }
 
 pub table Use   | label: Str              | is_padding: Bool = false {
   shared_files  | "files for both"
@@ -23,16 +23,36 @@ pub fn pieces(layout: Layout) -> List<Piece> {
   claim covers(result, layout.size)
   claim result.sum(piece => piece.size) == layout.size
 
+  // Each region's bytes are one piece, which starts where the region does.
+  claim every region in layout.regions {
+    region.item.size == 0 or any piece in result { stores(piece, region) }
+  }
+
+  // No other piece holds anything, and each is under the right heading.
+  claim every piece in result { is_explained(piece, layout.regions) }
+
+  // Nothing that's reported as free, or as a gap, is in a cluster or a block that's in use.
+  claim every piece in result {
+    if piece.use is :free | :gap {
+      every region in layout.regions { are_apart(piece, region) }
+    }
+  }
+
   var account = Account {}
-  for region in layout.regions {
-    item = region.item
-    account.add_until(account.end.round_up(item.audience.alignment), :gap)
-    account.add_until(region.start, :free)
-    account.add_until(region.start + item.size, use_of(item), holds: item.purpose)
-    account.add_until(
-      region.end(),
-      if item.purpose is :content(_) { :file_slack } else { :table_slack },
-    )
+  for at, region in layout.regions {
+    invariant account.end == if at == 0 { 0 } else { layout.regions[at - 1].end() }
+    invariant every done in layout.regions[..at] {
+      done.item.size == 0 or any piece in account.pieces { stores(piece, done) }
+    }
+
+    invariant every piece in account.pieces { is_explained(piece, layout.regions) }
+    invariant every piece in account.pieces {
+      if piece.use is :free | :gap {
+        every other in layout.regions { are_apart(piece, other) }
+      }
+    }
+
+    account.add_region(region)
   }
 
   account.add_until(layout.size, :free)
@@ -41,6 +61,46 @@ pub fn pieces(layout: Layout) -> List<Piece> {
 
 pub fn total(pieces: [Piece], use: Use) -> Int {
   pieces.sum(piece => if piece.use == use { piece.size } else { 0 })
+}
+
+spec fn stores(piece: Piece, region: Region) -> Bool {
+  item = region.item
+  piece.start == region.start
+    and piece.size == item.size
+    and piece.holds == item.purpose
+    and match piece.use {
+      :shared_files => item.purpose is :content(_) and item.audience is :both
+      :player_files => item.purpose is :content(_) and item.audience is :player
+      :tablet_files => item.purpose is :content(_) and item.audience is :tablet
+      :player_tables => item.purpose is :player_tables
+      :tablet_tables => item.purpose is :tablet_tables | :tablet_label
+      :file_slack | :table_slack | :gap | :free => false
+    }
+}
+
+// Whether the piece is the rest of the region's last unit, or leads up to a boundary for it.
+spec fn pads(piece: Piece, region: Region) -> Bool {
+  end = piece.start + piece.size
+  alignment = region.item.audience.alignment
+  is_slack = piece.start == region.start + region.item.size and end == region.end()
+  piece.holds is none and match piece.use {
+    :file_slack => is_slack and region.item.purpose is :content(_)
+    :table_slack => is_slack and region.item.purpose is not :content(_)
+    :gap => piece.size < alignment and end % alignment == 0 and end <= region.start
+    else => false
+  }
+}
+
+spec fn are_apart(piece: Piece, region: Region) -> Bool {
+  piece.start + piece.size <= region.start or region.end() <= piece.start
+}
+
+spec fn is_explained(piece: Piece, regions: [Region]) -> Bool {
+  if piece.use is :free {
+    piece.holds is none
+  } else {
+    any region in regions { stores(piece, region) or pads(piece, region) }
+  }
 }
 
 // Whether the pieces run from 0 to `end`, each starting where the one before it stops.
@@ -56,6 +116,27 @@ spec fn end_of_first(pieces: [Piece], count: Int) -> Int {
 type Account { pieces: List<Piece> = [], end: Size = 0 }
   claim covers(@pieces, @end)
   claim @pieces.sum(piece => piece.size) == @end
+
+// Adds the pieces that lead up to the region, and then its own.
+fn Account.add_region(edit self, region: Region) {
+  claim @end == region.end() and (old @pieces).is_prefix_of(@pieces)
+  claim region.item.size == 0 or any piece in @pieces { stores(piece, region) }
+  claim every i in old @pieces.size..@pieces.size {
+    piece = @pieces[i]
+    is_before = old @end <= piece.start and piece.start + piece.size <= region.start
+    match piece.use {
+      :free => is_before and piece.holds is none
+      :gap => is_before and pads(piece, region)
+      else => stores(piece, region) or pads(piece, region)
+    }
+  }
+
+  item = region.item
+  @add_until(@end.round_up(item.audience.alignment), :gap)
+  @add_until(region.start, :free)
+  @add_until(region.start + item.size, use_of(item), holds: item.purpose)
+  @add_until(region.end(), if item.purpose is :content(_) { :file_slack } else { :table_slack })
+}
 
 fn Account.add_until(edit self, end: Size, use: Use, holds: Purpose? = none) {
   require end >= @end
