@@ -24,8 +24,8 @@
   letters are two from the first word and two from the last, or four from a single word.
 - A name that doesn't fit the tablet is cut, and gets the same kind of tag before its extension.
   Characters that the tablet can't have become `_`.
-- When two entries want one name, one that needs no change wins, then the one from the shallower
-  folder, and then the first by path. The other gets a tag.
+- When two entries want one name, one that needs no change wins, then one that only needs upper
+  case, then the one from the shallower folder, and then the first by path. The other gets a tag.
 - A folder that would hold nothing for a device is left off that device. Hidden files are included.
 - A link, a pipe or a device in the tree stops the build, as does a file that changes while it's read.
 - A file that matches both `--player-only` and `--tablet-only` stops the build, and so does one of

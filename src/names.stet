@@ -39,9 +39,22 @@ pub fn assign(device: Device, take wishes: List<Wish>) -> List<Named> uses nothi
     wish => (Int(least_change(device, wish.own_name())), wish.source.count("/"), wish.source[..])
   )
 
-  var named = List<Named>(), taken = Set<Text>()
-  for wish in wishes {
+  // Tags come last, so that one can't take a name that another entry has by itself.
+  var named = List<Named>(), taken = Set<Text>(), left = List<Wish>()
+  for at, wish in wishes {
     invariant every entry in named { taken.has(entry.name) }
+    invariant named.size + left.size == at
+
+    if plain_name(device, wish) is some(entry) and taken.add(entry.name) {
+      named.push(entry)
+    } else {
+      left.push(wish)
+    }
+  }
+
+  for at, wish in left {
+    invariant every entry in named { taken.has(entry.name) }
+    invariant named.size + left.size == wishes.size + at
 
     entry = first_free_name(device, wish, taken)
     taken.add(entry.name)
@@ -83,13 +96,19 @@ fn least_change(device: Device, name: Str) -> Change {
   if device is :player and is_legal(device, name.upper_ascii()) { :upper_cased } else { :unfit }
 }
 
+// The entry's own name, in upper case if it has to be. It's none if that doesn't fit.
+fn plain_name(device: Device, wish: Wish) -> Named? {
+  change = least_change(device, wish.own_name())
+  if change is :unfit { return none }
+  name: Text = if change is :upper_cased { wish.own_name().upper_ascii() } else { wish.own_name() }
+  Named { wish, name, change }
+}
+
+// Tries one tag after another.
 fn first_free_name(device: Device, wish: Wish, taken: Set<Text>) -> Named {
   claim not taken.has(result.name)
 
-  change = least_change(device, wish.own_name())
-  plain: Text = if change is :upper_cased { wish.own_name().upper_ascii() } else { wish.own_name() }
-  if change is not :unfit and not taken.has(plain) { return Named { wish, name: plain, change } }
-
+  change: Change = if least_change(device, wish.own_name()) is :unfit { :unfit } else { :taken }
   var attempt: Size = 0
   loop {
     name = match device {
@@ -97,10 +116,7 @@ fn first_free_name(device: Device, wish: Wish, taken: Set<Text>) -> Named {
       :tablet => tablet_name(wish, tag(wish, attempt))
     }
 
-    if not taken.has(name) {
-      return Named { wish, name, change: if change is :unfit { :unfit } else { :taken } }
-    }
-
+    if not taken.has(name) { return Named { wish, name, change } }
     attempt += 1
   }
 }

@@ -36,6 +36,18 @@ test "an entry that already has a name keeps it" {
   expect names[0] != short and names[1] == short
 }
 
+test "a tag doesn't take the name of an entry that needs no change" {
+  tagged = names_of(:player, ["EU/CALLS", "EU/A/CALLS"])[1]
+  names = names_of(:player, ["EU/CALLS", "EU/A/CALLS", "EU/B/{tagged}"])
+  expect names[0] == "CALLS" and names[1] != tagged and names[2] == tagged
+}
+
+test "of two entries that want one name, the shallower wins, and then the first by path" {
+  expect names_of(:player, ["EU/A/calls", "EU/calls"])[1] == "CALLS"
+  expect names_of(:player, ["EU/B/calls", "EU/A/calls"])[1] == "CALLS"
+  expect names_of(:player, ["EU/calls", "EU/A/CALLS"])[1] == "CALLS"
+}
+
 test "a new recording doesn't rename its neighbors" {
   before = names_of(:player, ["Reed Warbler.wav", "Red Wattlebird.wav"])
   after = names_of(:player, ["Reed Warbler.wav", "Red Wattlebird.wav", "Red Warbler.wav"])
