@@ -27,9 +27,23 @@ pub data Named { wish: Wish, name: Text, change: Change }
 
 // Names the entries of one folder. The order of the wishes makes no difference.
 pub fn assign(device: Device, take wishes: List<Wish>) -> List<Named> uses nothing {
+  // Each wish is named once, and no two get the same name.
   claim result.size == (old wishes).size
+  claim is_permutation(result.map(entry => entry.wish), old wishes)
   claim every i in 0..result.size {
     every j in 0..i { result[j].name != result[i].name }
+  }
+
+  // An entry that isn't marked as changed has its own name.
+  claim every entry in result {
+    if entry.change is :kept { entry.name == entry.wish.own_name() }
+  }
+
+  // A legal name is only lost to another entry whose own name it is.
+  claim every wish in old wishes {
+    if is_legal(device, wish.own_name()) {
+      any entry in result { entry.change is :kept and entry.name == wish.own_name() }
+    }
   }
 
   tested claim every entry in result { is_legal(device, entry.name) }
@@ -39,11 +53,40 @@ pub fn assign(device: Device, take wishes: List<Wish>) -> List<Named> uses nothi
     wish => (Int(least_change(device, wish.own_name())), wish.source.count("/"), wish.source[..])
   )
 
+  prove every j in 0..wishes.size {
+    every i in 0..j {
+      if is_legal(device, wishes[j].own_name()) { is_legal(device, wishes[i].own_name()) }
+    }
+  }
+
   // Tags come last, so that one can't take a name that another entry has by itself.
   var named = List<Named>(), taken = Set<Text>(), left = List<Wish>()
   for at, wish in wishes {
     invariant every entry in named { taken.has(entry.name) }
     invariant named.size + left.size == at
+    invariant every each: Wish {
+      named.map(entry => entry.wish).count_of(each) + left.count_of(each)
+        == wishes[..at].count_of(each)
+    }
+
+    invariant every name in taken {
+      any entry in named { entry.name == name }
+    }
+
+    invariant every entry in named {
+      if entry.change is :kept { entry.name == entry.wish.own_name() }
+    }
+
+    invariant every entry in named {
+      entry.change is :kept
+        or every i in at..wishes.size { not is_legal(device, wishes[i].own_name()) }
+    }
+
+    invariant every done in wishes[..at] {
+      if is_legal(device, done.own_name()) {
+        any entry in named { entry.change is :kept and entry.name == done.own_name() }
+      }
+    }
 
     if plain_name(device, wish) is some(entry) and taken.add(entry.name) {
       named.push(entry)
@@ -52,7 +95,10 @@ pub fn assign(device: Device, take wishes: List<Wish>) -> List<Named> uses nothi
     }
   }
 
+  spec plain = named
   for at, wish in left {
+    invariant plain.is_prefix_of(named)
+    invariant named.map(entry => entry.wish) == plain.map(entry => entry.wish) + left[..at]
     invariant every entry in named { taken.has(entry.name) }
     invariant named.size + left.size == wishes.size + at
 
@@ -89,7 +135,12 @@ fn is_tablet_character(c: Char) -> Bool {
   c is not '\u{0}'..='\u{1f}' | '/' | '\u{7f}' | '\u{10fe00}'..='\u{10ffff}'
 }
 
-fn Wish.own_name(self) -> Str { @source.cut_last('/').1 else @source }
+fn Wish.own_name(self) -> Str {
+  claim not result.has('/') and @source.ends_with(result)
+  claim result.size == @source.size or @source[@source.size - result.size - 1] == '/'
+
+  @source.cut_last('/').1 else @source
+}
 
 fn least_change(device: Device, name: Str) -> Change {
   if is_legal(device, name) { return :kept }
@@ -106,7 +157,7 @@ fn plain_name(device: Device, wish: Wish) -> Named? {
 
 // Tries one tag after another.
 fn first_free_name(device: Device, wish: Wish, taken: Set<Text>) -> Named {
-  claim not taken.has(result.name)
+  claim not taken.has(result.name) and result.wish == wish and result.change is not :kept
 
   change: Change = if least_change(device, wish.own_name()) is :unfit { :unfit } else { :taken }
   var attempt: Size = 0
