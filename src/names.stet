@@ -46,7 +46,7 @@ pub fn assign(device: Device, take wishes: List<Wish>) -> List<Named> uses nothi
     }
   }
 
-  tested claim every entry in result { is_legal(device, entry.name) }
+  claim every entry in result { is_legal(device, entry.name) }
 
   // Whoever has to change least chooses first, and then a folder that wasn't lifted.
   wishes.sort_by(
@@ -64,6 +64,7 @@ pub fn assign(device: Device, take wishes: List<Wish>) -> List<Named> uses nothi
   for at, wish in wishes {
     invariant every entry in named { taken.has(entry.name) }
     invariant named.size + left.size == at
+    invariant every entry in named { is_legal(device, entry.name) }
     invariant every each: Wish {
       named.map(entry => entry.wish).count_of(each) + left.count_of(each)
         == wishes[..at].count_of(each)
@@ -98,6 +99,7 @@ pub fn assign(device: Device, take wishes: List<Wish>) -> List<Named> uses nothi
   spec plain = named
   for at, wish in left {
     invariant plain.is_prefix_of(named)
+    invariant every entry in named { is_legal(device, entry.name) }
     invariant named.map(entry => entry.wish) == plain.map(entry => entry.wish) + left[..at]
     invariant every entry in named { taken.has(entry.name) }
     invariant named.size + left.size == wishes.size + at
@@ -158,6 +160,7 @@ fn plain_name(device: Device, wish: Wish) -> Named? {
 // Tries one tag after another.
 fn first_free_name(device: Device, wish: Wish, taken: Set<Text>) -> Named {
   claim not taken.has(result.name) and result.wish == wish and result.change is not :kept
+  claim is_legal(device, result.name)
 
   change: Change = if least_change(device, wish.own_name()) is :unfit { :unfit } else { :taken }
   var attempt: Size = 0
@@ -175,9 +178,27 @@ fn first_free_name(device: Device, wish: Wish, taken: Set<Text>) -> Named {
 // A tag is a hash of the entry's path, and not a counter, so that a new recording doesn't renumber
 // its neighbors. It grows from three characters to seven, so that a crowded folder can't run out.
 fn tag(wish: Wish, attempt: Size) -> Text {
+  claim is_tag(result)
+
   digits = min(3 + attempt / 2, player_stem_size - 1)
-  number = xxh.xxh64(wish.source, u64(attempt)) % u64(36.pow(digits))
-  "~{Int(number).to_radix(36, digits).upper_ascii()}"
+  hash = xxh.xxh64(wish.source, u64(attempt))
+  var text = "~"
+  for place in reverse 0..digits {
+    invariant is_tag(text) and text.size == 1 + digits - place
+
+    digit = u8(hash / u64(36.pow(place)) % 36)
+    text.push(if digit < 10 { '0' + digit } else { 'A' + (digit - 10) })
+  }
+
+  text
+}
+
+spec fn is_tag(text: [u8]) -> Bool {
+  1 <= text.size <= player_stem_size and text[0] == '~' and has_player_characters(text)
+}
+
+spec fn has_player_characters(text: [u8]) -> Bool {
+  every byte in text { player_characters.has(byte) }
 }
 
 // Splits off a file's extension, without its dot. It's empty if there's none.
@@ -191,6 +212,9 @@ fn Wish.stem_and_extension(self) -> (Str, Str) {
 }
 
 fn player_name(wish: Wish, tag: Str) -> Text {
+  proved require is_tag(tag)
+  claim is_legal(:player, result)
+
   (stem, extension) = wish.stem_and_extension()
   with_extension(
     "{abbreviation(stem).first_bytes(player_stem_size - tag.size)}{tag}",
@@ -201,6 +225,8 @@ fn player_name(wish: Wish, tag: Str) -> Text {
 // Many birds share a first word, so this takes two letters from the first word and two from the
 // last, much as a ringer's code does: Common Blackbird is COBL, and Common Cuckoo is COCU.
 fn abbreviation(stem: Str) -> Text {
+  claim has_player_characters(result)
+
   words = stem.split_in(word_breaks).map(word => player_letters(word)).filter(word => word != "")
   if words.size < 2 { return words.join("").first_bytes(4) }
   "{words[0].first_bytes(2)}{words[words.size - 1].first_bytes(2)}"
@@ -208,6 +234,8 @@ fn abbreviation(stem: Str) -> Text {
 
 // Keeps the letters and digits, in upper case and without their accents.
 fn player_letters(text: Str) -> Text {
+  claim has_player_characters(result)
+
   var letters = ""
   for c in text_search.fold(text).upper_ascii().chars {
     if c is 'A'..='Z' | '0'..='9' { letters.push_char(c) }
@@ -217,6 +245,9 @@ fn player_letters(text: Str) -> Text {
 }
 
 fn tablet_name(wish: Wish, tag: Str) -> Text {
+  proved require is_tag(tag)
+  claim is_legal(:tablet, result)
+
   var (stem, extension) = wish.stem_and_extension()
   if extension.size > tablet_extension_size { (stem, extension) = (wish.own_name(), "") }
   ending = with_extension(tag, tablet_letters(extension))
@@ -224,6 +255,8 @@ fn tablet_name(wish: Wish, tag: Str) -> Text {
 }
 
 fn tablet_letters(text: Str) -> Text {
+  claim result.size <= text.size and result.chars.all(c => is_tablet_character(c))
+
   var letters = ""
   for c in text.chars {
     letters.push_char(if is_tablet_character(c) { c } else { '_' })

@@ -26,6 +26,13 @@ test "names are the same on every build" {
     == ["a_b~4H5.wav", "é".repeat(59) + "~XKT.flac"]
 }
 
+test "a tag is the hash's last digits in base 36" (source: Text, attempt: u8) {
+  digits = min(3 + Int(attempt) / 2, 7)
+  number = Int(xxh.xxh64(source, u64(attempt)) % u64(36.pow(digits)))
+  expect tag(Wish { source, is_folder: false }, attempt)
+    == "~{number.to_radix(36, digits).upper_ascii()}"
+}
+
 test "an entry that already has a name keeps it" {
   named = assign(:player, files(["song.wav", "Song.wav", "SONG.WAV"]))
   expect named[0].wish.source == "SONG.WAV" and named[0].name == "SONG.WAV"
