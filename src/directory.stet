@@ -1,4 +1,6 @@
 // Works out the folders and files that one device sees.
+part proofs/directory
+
 import ./device { Audience, Device }
 import ./names { Change, Wish }
 
@@ -17,6 +19,20 @@ pub data Entry {
 // Returns the root and then every entry below it, sorted by parent and then by name, so that each
 // folder's entries are together. A folder that would hold nothing for this device is left out.
 pub fn plan(device: Device, files: [SourceFile]) -> List<Entry> uses nothing {
+  // Each file that's meant for the device has one entry, with its own content, and no other file
+  // has.
+  claim every path: Text { files_at(result, path) == meant_at(files, device, path) }
+  claim every entry in result {
+    if entry.content is some(content) {
+      any file in files {
+        file.audience.includes(device) and file.path == entry.source and file.content == content
+      }
+    }
+  }
+
+  // Each entry is in the folder that it belongs in.
+  claim every i in 1..result.size { is_in_its_folder(device, result, i) }
+
   meant = files.filter(file => file.audience.includes(device))
   content_of = Map.of(meant, file => (file.path, file.content))
   var members = group_by_folder(device, meant)
@@ -28,34 +44,143 @@ pub fn plan(device: Device, files: [SourceFile]) -> List<Entry> uses nothing {
   // The list is its own queue: each folder's entries go on its end, and are visited in their turn.
   var parent: Size = 0
   while parent < entries.size {
+    invariant entries.size >= 1
+    invariant every path: Text {
+      files_at(entries, path) + waiting_at(members, path) == meant_at(files, device, path)
+    }
+
+    invariant every entry in entries {
+      entry.content is none or content_of.get(entry.source) == entry.content
+    }
+
+    invariant is_grouped(device, members)
+    invariant every i in 1..entries.size { is_in_its_folder(device, entries, i) }
+    invariant every folder, _ in members {
+      is_listed(members, folder) or any i in parent..entries.size { entries[i].source == folder }
+    }
+
     if members.swap_remove(entries[parent].source) is some(wishes) {
-      var named = names.assign(device, wishes)
-      named.sort_by(entry => entry.name[..])
-      for entry in named {
-        source = entry.wish.source
-        entries.push(Entry {
-          parent,
-          name: entry.name,
-          content: content_of.get(source),
-          source,
-          change: entry.change,
-          is_lifted: entry.wish.is_folder and is_too_deep(device, source),
-        })
-      }
+      add_folder(edit entries, device, parent, wishes, content_of)
     }
 
     parent += 1
   }
 
+  prove every folder, _ in members { false } by { none_is_left(members, folder) }
   entries
+}
+
+// Names what one folder holds, and adds those entries in the order of their names.
+fn add_folder(
+  edit entries: List<Entry>,
+  device: Device,
+  parent: Size,
+  take wishes: List<Wish>,
+  content_of: Map<Text, Size>,
+) {
+  claim (old entries).is_prefix_of(entries)
+  claim every path: Text {
+    files_at(entries, path)
+      == files_at(old entries, path)
+        + (old wishes).count_of(Wish { source: path, is_folder: false })
+  }
+
+  claim every wish in old wishes {
+    any i in old entries.size..entries.size { entries[i].source == wish.source }
+  }
+
+  claim every i in old entries.size..entries.size {
+    entries[i].parent == parent
+      and (old wishes).has(entries[i].wish())
+      and (entries[i].content is none or content_of.get(entries[i].source) == entries[i].content)
+  }
+
+  var named = names.assign(device, wishes)
+  named.sort_by(entry => entry.name[..])
+  prove is_permutation(named.map(entry => entry.wish), old wishes)
+  for at, entry in named {
+    invariant (old entries).is_prefix_of(entries) and entries.size == old entries.size + at
+    invariant every i in old entries.size..entries.size {
+      entries[i].parent == parent
+        and entries[i].wish() == named[i - old entries.size].wish
+        and (entries[i].content is none or content_of.get(entries[i].source) == entries[i].content)
+    }
+
+    invariant every path: Text {
+      files_at(entries, path)
+        == files_at(old entries, path)
+          + named[..at].map(done => done.wish).count_of(Wish { source: path, is_folder: false })
+    }
+
+    (source, is_folder) = (entry.wish.source, entry.wish.is_folder)
+    entries.push(Entry {
+      parent,
+      name: entry.name,
+      content: if is_folder {
+        none
+      } else {
+        content_of.get(source) else panic("{source} is a file")
+      },
+      source,
+      change: entry.change,
+      is_lifted: is_folder and is_too_deep(device, source),
+    })
+  }
+}
+
+// How many of the entries are for a file with this path in the source tree.
+pub spec fn files_at(entries: [Entry], path: Str) -> Int {
+  entries.count(entry => entry.content is not none and entry.source == path)
+}
+
+pub spec fn meant_at(files: [SourceFile], device: Device, path: Str) -> Int {
+  files.count(file => file.audience.includes(device) and file.path == path)
+}
+
+spec fn Entry.wish(self) -> Wish { Wish { source: @source, is_folder: @content is none } }
+
+spec fn is_in_its_folder(device: Device, entries: [Entry], at: Int) -> Bool {
+  0 <= at < entries.size
+    and entries[at].parent < at
+    and is_folder_of(device, entries[entries[at].parent].source, entries[at].wish())
+}
+
+spec fn is_folder_of(device: Device, folder: Str, wish: Wish) -> Bool {
+  folder == folder_on_card(device, wish)
 }
 
 // Returns what each folder holds on the card, by the folder's path in the source tree.
 fn group_by_folder(device: Device, files: [SourceFile]) -> Map<Text, List<Wish>> {
+  claim every path: Text {
+    waiting_at(result, path) == files.count(file => file.path == path)
+  }
+
+  claim is_grouped(device, result)
+  claim every folder, _ in result { folder.is_empty() or is_listed(result, folder) }
+
   var members = Map<Text, List<Wish>>()
-  for file in files {
+  for at, file in files {
+    invariant every path: Text {
+      waiting_at(members, path) == files[..at].count(done => done.path == path)
+    }
+
+    invariant is_grouped(device, members)
+    invariant every folder, _ in members { folder.is_empty() or is_listed(members, folder) }
+
     var wish = Wish { source: file.path, is_folder: false }
     loop {
+      invariant if wish.is_folder { not wish.source.is_empty() } else { wish.source == file.path }
+      invariant every path: Text {
+        waiting_at(members, path)
+          == files[..at].count(done => done.path == path)
+            + if wish.is_folder and file.path == path { 1 } else { 0 }
+      }
+
+      invariant is_grouped(device, members)
+      invariant every each, _ in members {
+        each.is_empty() or is_listed(members, each) or (wish.is_folder and each == wish.source)
+      }
+
       folder: Text = folder_on_card(device, wish)
       is_known = members.has(folder)
       members.get_or_insert(folder, []).push(wish)
@@ -69,8 +194,18 @@ fn group_by_folder(device: Device, files: [SourceFile]) -> Map<Text, List<Wish>>
 
 // A file always stays in its own folder. A folder that's too deep moves up to the deepest level.
 fn folder_on_card(device: Device, wish: Wish) -> Text {
+  claim result.is_empty() or wish.source.starts_with(result + "/")
+  claim wish.is_folder or every at in result.size + 1..wish.source.size { wish.source[at] != '/' }
+
   parts = wish.source.split('/').list()
   depth = if wish.is_folder { min(parts.size, device.max_depth) } else { parts.size }
+  proof parts_rejoin(wish.source, wish.source.parts('/'), "/")
+  proof parts_have_no_slash(wish.source)
+  prove depth == 1
+      or wish.source == parts[..depth - 1].join("/") + "/" + parts[depth - 1..].join("/") by {
+    if depth > 1 { join_splits(wish.source.parts('/'), depth - 1) }
+  }
+
   parts[..depth - 1].join("/")
 }
 

@@ -1,0 +1,43 @@
+// Why no folder is lost on its way into the directory.
+part of directory
+
+// How many files with this path are still to be given an entry.
+spec fn waiting_at(members: Map<Text, List<Wish>>, path: Str) -> Int {
+  members.values().sum(wishes => wishes.count_of(Wish { source: path, is_folder: false }))
+}
+
+spec fn is_grouped(device: Device, members: Map<Text, List<Wish>>) -> Bool {
+  every folder, wishes in members {
+    every wish in wishes { is_folder_of(device, folder, wish) }
+  }
+}
+
+// Whether a folder with a shorter path holds this one.
+spec fn is_listed(members: Map<Text, List<Wish>>, folder: Str) -> Bool {
+  any above, wishes in members {
+    above.size < folder.size and wishes.has(Wish { source: folder, is_folder: true })
+  }
+}
+
+// Each folder that's left would need another above it, without end.
+proof fn none_is_left(members: Map<Text, List<Wish>>, folder: Text) {
+  require every each, _ in members { is_listed(members, each) }
+  claim not members.has(folder)
+  decreases folder.size
+
+  prove every above, _ in members { above.size >= folder.size } by {
+    if above.size < folder.size { none_is_left(members, above) }
+  }
+}
+
+proof fn join_splits(parts: [[u8]], at: Int) {
+  require 0 < at < parts.size
+  claim parts.join("/") == parts[..at].join("/") + "/" + parts[at..].join("/")
+  decreases parts.size
+
+  if at < parts.size - 1 { join_splits(parts[..parts.size - 1], at) }
+}
+
+proof fn parts_have_no_slash(path: [u8]) {
+  claim every part in path.parts('/') { not part.has('/') }
+}
