@@ -12,7 +12,7 @@
 
 A card is a whole number of blocks, and at most 2 TiB. Units are numbered from its first byte. A file
 is one run of units, and several records may point to the same run. An empty file starts at unit 0,
-and has no units. Padding and free space are zeros.
+and has no units. No other file starts there. Padding and free space are zeros.
 
 In both formats the first record is the root folder, whose name is empty. The rest are sorted by the
 number of their folder's record, and then by the bytes of their names.

@@ -42,7 +42,17 @@ test "a file that overlaps a table, or another file's last unit, is noticed" {
   planned = card_of([(:both, 10), (:player, 1)])
   good = planned.player.volume
   var records = good.records
-  records[2].file = File { start: each(0, 12_288, 15_360, 18_432), size: 1 }
+  records[2].file = File { start: each(12_288, 15_360, 18_432), size: 1 }
   bad = Volume(:player, good.card_size, good.map, records)
+  expect check(bad, planned.tablet.volume) fails :overlap
+}
+
+test "a file in the second cluster of the player's tables is noticed" {
+  planned = card_of(List.filled(200, (Audience.player, Size(0))))
+  good = planned.player.volume
+  var records = good.records
+  records[1].file = File { start: 3072, size: 1 }
+  bad = Volume(:player, good.card_size, good.map, records)
+  check(good, planned.tablet.volume)
   expect check(bad, planned.tablet.volume) fails :overlap
 }

@@ -29,7 +29,7 @@ Refusal is Shown {
 // With no `size`, the card is just large enough for its layout.
 pub fn plan(take files: List<Scanned>, size: CardSize?) -> Card fails Refusal uses nothing {
   for file in files {
-    if file.audience.includes(:player) and file.fingerprint.size > wren.max_file_size {
+    if file.audience.includes(:player) and file.fingerprint.size > volume.max_player_file_size {
       fail :file_too_large(file.path)
     }
   }
@@ -89,9 +89,9 @@ fn view_of(device: Device, take entries: List<Entry>, stored: [Scanned], placed:
     }),
   })
 
-  volume = Volume(device, placed.size, unit_map.of(device, placed), records) catch damage {
+  seen = Volume(device, placed.size, unit_map.of(device, placed), records) catch damage {
     panic("planned a volume in which {damage.message}")
   }
 
-  View { entries, volume }
+  View { entries, volume: seen }
 }

@@ -37,3 +37,18 @@ test "a file has to be aligned, and on the card" {
   expect with_record(1, "X", File { start: 4096, size: 1 }) fails Damage.bad_file
   expect with_record(1, "X", File { start: 3072, size: 0 }) fails Damage.bad_file
 }
+
+test "a file with bytes can't start on the player's tables" {
+  device = each(Device.all)
+  var records = samples.records(checksum: if device is :tablet { 7 } else { none })
+  expect samples.volume_of(device, records).records == records
+  records[2].file = records[2].file.map(file => File { ..file, size: 1 })
+  expect samples.volume_of(device, records) fails Damage.bad_file
+}
+
+test "a volume holds only what its format can write" {
+  expect samples.volume_of(:player, samples.records(checksum: 7)) fails Damage.bad_tables
+  expect samples.volume_of(:tablet, samples.records()) fails Damage.bad_tables
+  wrong_map = unit_map.decode(List.filled(each(2, 3, 5, 6), u8(0)))
+  expect Volume(:player, samples.card_size, wrong_map, samples.records()) fails Damage.bad_tables
+}

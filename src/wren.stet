@@ -7,8 +7,6 @@ import ./names
 import ./unit_map
 import ./volume { Damage, File, Record, Volume }
 
-pub const max_file_size = (1 << 32) - 1
-
 const magic = "WRENFS01"
 const cluster_size = Device.player.unit_size
 const header_size = 24
