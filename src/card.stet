@@ -1,5 +1,5 @@
 // Plans a whole card from a list of files, without reading or writing anything.
-import ./contents { Merged, Scanned }
+import ./contents { Fingerprint, Merged, Scanned }
 import ./device { Device }
 import ./directory { Entry }
 import ./heron
@@ -11,7 +11,66 @@ import ./wren
 // What one device sees. Each entry became the record at the same position.
 pub data View { entries: List<Entry>, volume: Volume }
 
-pub data Card { merged: Merged, layout: Layout, player: View, tablet: View }
+pub type Card {
+  pub readonly merged: Merged,
+  pub readonly layout: Layout,
+  pub readonly player: View,
+  pub readonly tablet: View,
+}
+  claim stores_once(@layout, @merged.contents)
+  claim shows(@player, :player, @merged.contents, @layout)
+  claim shows(@tablet, :tablet, @merged.contents, @layout)
+
+// Whether each content has one region of its size, or none if it's empty, and no two are the same.
+pub spec fn stores_once(placed: Layout, stored: [Scanned]) -> Bool {
+  (every j in 0..stored.size {
+    every i in 0..j { stored[i].fingerprint != stored[j].fingerprint }
+  })
+    and (every region in placed.regions {
+      if region.item.purpose is :content(at) {
+        at < stored.size and region.item == item_of(at, stored[at])
+      }
+    })
+    and every at, content in stored {
+      placed.places_of(item_of(at, content)) == if content.fingerprint.size > 0 { 1 } else { 0 }
+    }
+}
+
+// Whether the device's tables have this layout's map, and a record for each entry.
+pub spec fn shows(view: View, device: Device, stored: [Scanned], placed: Layout) -> Bool {
+  seen = view.volume
+  seen.device == device
+    and seen.card_size == placed.size
+    and seen.map == unit_map.of(device, placed)
+    and seen.records.size == view.entries.size
+    and every i, entry in view.entries {
+      record = seen.records[i]
+      record.parent == entry.parent and record.name == entry.name and match entry.content {
+        none => record.file is none
+        some(at) => record.file is some(file)
+          and at < stored.size
+          and points_to(file, device, at, stored[at].fingerprint, placed)
+      }
+    }
+}
+
+// Whether the file is this content's region, in units that the device owns.
+pub spec fn points_to(
+  file: File,
+  device: Device,
+  content: Size,
+  bytes: Fingerprint,
+  placed: Layout,
+) -> Bool {
+  file.size == bytes.size
+    and (device is :player or file.checksum == bytes.checksum)
+    and (file.size == 0 or any region in placed.regions {
+      region.item.purpose == :content(content)
+        and region.start == file.start
+        and region.item.size == file.size
+        and region.item.audience.includes(device)
+    })
+}
 
 pub type Refusal = file_too_large(Text) | tree_too_large | card_too_small(Offset)
 
@@ -28,6 +87,37 @@ Refusal is Shown {
 
 // With no `size`, the card is just large enough for its layout.
 pub fn plan(take files: List<Scanned>, size: CardSize?) -> Card fails Refusal uses nothing {
+  // Each device has one entry for each file that's meant for it, and none for any other.
+  claim if succeeds {
+    every device: Device {
+      every path: Text {
+        directory.files_at(result.view(device).entries, path)
+          == (old files).count(file => file.audience.includes(device) and file.path == path)
+      }
+    }
+  }
+
+  // The entry's content has that file's bytes. Card's claims lead from there to its region.
+  claim if succeeds {
+    every device: Device {
+      every entry in result.view(device).entries {
+        if entry.content is some(at) {
+          any file in old files {
+            file.path == entry.source
+              and result.merged.contents.get(at)?.fingerprint == file.fingerprint
+          }
+        }
+      }
+    }
+  }
+
+  claim if succeeds and size is some(wanted) { result.layout.size == wanted }
+
+  // A refusal has its reason.
+  claim fails :file_too_large(_)
+    == (old files).any(file => file.audience.includes(:player) and file.fingerprint.size >= 1 << 32)
+  claim if fails :card_too_small(needed) { size is some(wanted) and needed > wanted }
+
   for file in files {
     if file.audience.includes(:player) and file.fingerprint.size > volume.max_player_file_size {
       fail :file_too_large(file.path)
@@ -40,11 +130,26 @@ pub fn plan(take files: List<Scanned>, size: CardSize?) -> Card fails Refusal us
   tablet = directory.plan(:tablet, merged.files)
 
   tablet_records = tablet.sum(entry => heron.record_size(entry.name, entry.content is not none))
-  placed = layout.plan(items_of(merged.contents), size else 0, (device, card_size) => match device {
+  items = items_of(merged.contents)
+  placed = layout.plan(items, size else 0, (device, card_size) => match device {
     :player => wren.tables_size(card_size, player.size)
     :tablet => heron.tables_size(card_size, tablet_records)
   }) catch layout.TooLarge(_) {
     fail Refusal.tree_too_large
+  }
+
+  proof items_are_stored_once(
+    merged.contents,
+    items,
+    placed,
+    wren.tables_size(placed.size, player.size),
+    heron.tables_size(placed.size, tablet_records),
+  )
+  prove every device: Device {
+    every path: Text {
+      directory.meant_at(merged.files, device, path)
+        == files.count(file => file.audience.includes(device) and file.path == path)
+    }
   }
 
   if size is some(wanted) and placed.size > wanted { fail :card_too_small(placed.size) }
@@ -62,21 +167,85 @@ pub fn Card.view(self, device: Device) -> read View {
 
 // An empty file needs no place.
 fn items_of(stored: [Scanned]) -> List<Item> {
+  claim every item: Item {
+    result.count_of(item) == if is_item_of(item, stored) { 1 } else { 0 }
+  }
+
   var items = List<Item>()
   for at, content in stored {
-    size = content.fingerprint.size
-    if size > 0 {
-      items.push(Item { purpose: :content(at), audience: content.audience, size })
+    invariant every item: Item {
+      items.count_of(item) == if is_item_of(item, stored[..at]) { 1 } else { 0 }
     }
+
+    if content.fingerprint.size > 0 { items.push(item_of(at, content)) }
   }
 
   items
 }
 
+fn item_of(at: Size, content: Scanned) -> Item {
+  Item { purpose: :content(at), audience: content.audience, size: content.fingerprint.size }
+}
+
+spec fn is_item_of(item: Item, stored: [Scanned]) -> Bool {
+  item.purpose is :content(at)
+    and at < stored.size
+    and item.size > 0
+    and item == item_of(at, stored[at])
+}
+
+proof fn items_are_stored_once(
+  stored: [Scanned],
+  items: [Item],
+  placed: Layout,
+  player_tables: Size,
+  tablet_tables: Size,
+) {
+  require every j in 0..stored.size {
+    every i in 0..j { stored[i].fingerprint != stored[j].fingerprint }
+  }
+
+  require every item: Item {
+    items.count_of(item) == if is_item_of(item, stored) { 1 } else { 0 }
+  }
+
+  require placed.is_card_of(items, player_tables, tablet_tables)
+  claim stores_once(placed, stored)
+
+  prove every region in placed.regions { placed.places_of(region.item) >= 1 }
+}
+
 fn view_of(device: Device, take entries: List<Entry>, stored: [Scanned], placed: Layout) -> View {
+  proved require stores_once(placed, stored)
+  proved require every entry in entries {
+    if entry.content is some(at) { at < stored.size and stored[at].audience.includes(device) }
+  }
+
+  claim result.entries == old entries and shows(result, device, stored, placed)
+
   var starts = List<Offset>.filled(stored.size, 0)
-  for region in placed.regions {
+  for done, region in placed.regions {
+    invariant starts.size == stored.size
+    invariant every earlier in placed.regions[..done] {
+      if earlier.item.purpose is :content(at) {
+        any found in placed.regions {
+          found.item.purpose == :content(at) and found.start == starts[at]
+        }
+      }
+    }
+
     if region.item.purpose is :content(at) { starts[at] = region.start }
+  }
+
+  prove every at, content in stored {
+    content.fingerprint.size == 0
+      or any region in placed.regions { region.item == item_of(at, content) }
+  }
+
+  prove every at, content in stored {
+    content.fingerprint.size == 0 or any region in placed.regions {
+      region.item == item_of(at, content) and region.start == starts[at]
+    }
   }
 
   records = entries.map(entry => Record {
