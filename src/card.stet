@@ -1,4 +1,6 @@
 // Plans a whole card from a list of files, without reading or writing anything.
+part proofs/card
+
 import ./contents { Fingerprint, Merged, Scanned }
 import ./device { Device }
 import ./directory { Entry }
@@ -20,6 +22,21 @@ pub type Card {
   claim stores_once(@layout, @merged.contents)
   claim shows(@player, :player, @merged.contents, @layout)
   claim shows(@tablet, :tablet, @merged.contents, @layout)
+  claim has_tables(@layout, @player.volume, @tablet.volume)
+
+// Whether the layout has room for each device's tables, just where that device reads them.
+pub spec fn has_tables(placed: Layout, player: Volume, tablet: Volume) -> Bool {
+  (regions, last) = (placed.regions, placed.regions.size - 1)
+  last >= 2
+    and (regions[0].item.purpose is :player_tables and regions[0].start == 0)
+    and regions[0].item.size == wren.size_of(player)
+    and regions[last - 1].item.purpose is :tablet_tables
+    and regions[last - 1].item.size == heron.size_of(tablet)
+    and regions[last - 1].start == heron.tables_start(tablet.card_size, regions[last - 1].item.size)
+    and (regions[last].item.purpose is :tablet_label
+      and regions[last].item.size == layout.label_size)
+    and regions[last].start == heron.label_start(tablet.card_size)
+}
 
 // Whether each content has one region of its size, or none if it's empty, and no two are the same.
 pub spec fn stores_once(placed: Layout, stored: [Scanned]) -> Bool {
@@ -153,12 +170,18 @@ pub fn plan(take files: List<Scanned>, size: CardSize?) -> Card fails Refusal us
   }
 
   if size is some(wanted) and placed.size > wanted { fail :card_too_small(placed.size) }
-  Card {
-    player: view_of(:player, player, merged.contents, placed),
-    tablet: view_of(:tablet, tablet, merged.contents, placed),
-    merged,
-    layout: placed,
-  }
+
+  (player_view, tablet_view) = (
+    view_of(:player, player, merged.contents, placed),
+    view_of(:tablet, tablet, merged.contents, placed),
+  )
+  prove wren.size_of(player_view.volume) == wren.tables_size(placed.size, player_view.entries.size)
+  prove tablet_view.volume.records.sum(
+    record => heron.record_size(record.name, record.file is not none)
+  ) == tablet_records
+  prove heron.size_of(tablet_view.volume) == heron.tables_size(placed.size, tablet_records)
+  prove has_tables(placed, player_view.volume, tablet_view.volume)
+  Card { merged, layout: placed, player: player_view, tablet: tablet_view }
 }
 
 pub fn Card.view(self, device: Device) -> read View {
@@ -185,34 +208,6 @@ fn items_of(stored: [Scanned]) -> List<Item> {
 
 fn item_of(at: Size, content: Scanned) -> Item {
   Item { purpose: :content(at), audience: content.audience, size: content.fingerprint.size }
-}
-
-spec fn is_item_of(item: Item, stored: [Scanned]) -> Bool {
-  item.purpose is :content(at)
-    and at < stored.size
-    and item.size > 0
-    and item == item_of(at, stored[at])
-}
-
-proof fn items_are_stored_once(
-  stored: [Scanned],
-  items: [Item],
-  placed: Layout,
-  player_tables: Size,
-  tablet_tables: Size,
-) {
-  require every j in 0..stored.size {
-    every i in 0..j { stored[i].fingerprint != stored[j].fingerprint }
-  }
-
-  require every item: Item {
-    items.count_of(item) == if is_item_of(item, stored) { 1 } else { 0 }
-  }
-
-  require placed.is_card_of(items, player_tables, tablet_tables)
-  claim stores_once(placed, stored)
-
-  prove every region in placed.regions { placed.places_of(region.item) >= 1 }
 }
 
 fn view_of(device: Device, take entries: List<Entry>, stored: [Scanned], placed: Layout) -> View {

@@ -19,6 +19,12 @@ pub fn tables_size(card_size: CardSize, records_size: Size) -> Int {
   unit_map.encoded_size(:tablet, card_size) + records_size
 }
 
+// How many bytes this volume's tables take.
+pub spec fn size_of(volume: Volume) -> Int {
+  unit_map.encoded_size(:tablet, volume.card_size)
+    + volume.records.sum(record => record_size(record.name, record.file is not none))
+}
+
 pub fn encode(volume: Volume) -> List<u8> {
   var tables = volume.map.encode()
   for record in volume.records {

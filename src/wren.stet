@@ -18,6 +18,11 @@ pub fn tables_size(card_size: CardSize, record_count: Size) -> Int {
   header_size + unit_map.encoded_size(:player, card_size) + record_count * record_size
 }
 
+// How many bytes this volume's tables take.
+pub spec fn size_of(volume: Volume) -> Int {
+  header_size + unit_map.encoded_size(:player, volume.card_size) + volume.records.size * record_size
+}
+
 pub fn encode(volume: Volume) -> List<u8> {
   var entry_counts = List.filled(volume.records.size, 0)
   for record in volume.records[1..] { entry_counts[record.parent] += 1 }
