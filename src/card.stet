@@ -128,6 +128,14 @@ pub fn plan(take files: List<Scanned>, size: CardSize?) -> Card fails Refusal us
     }
   }
 
+  // The names depend on nothing but the files, taken in the order of their paths.
+  claim if succeeds {
+    every device: Device {
+      result.view(device).entries
+        == directory.plan(device, contents.merge(by_path(old files)).files)
+    }
+  }
+
   claim if succeeds and size is some(wanted) { result.layout.size == wanted }
 
   // A refusal has its reason.
@@ -141,8 +149,8 @@ pub fn plan(take files: List<Scanned>, size: CardSize?) -> Card fails Refusal us
     }
   }
 
-  files.sort_by(file => file.path[..])
-  merged = contents.merge(files)
+  in_order = by_path(files)
+  merged = contents.merge(in_order)
   player = directory.plan(:player, merged.files)
   tablet = directory.plan(:tablet, merged.files)
 
@@ -165,7 +173,7 @@ pub fn plan(take files: List<Scanned>, size: CardSize?) -> Card fails Refusal us
   prove every device: Device {
     every path: Text {
       directory.meant_at(merged.files, device, path)
-        == files.count(file => file.audience.includes(device) and file.path == path)
+        == in_order.count(file => file.audience.includes(device) and file.path == path)
     }
   }
 
@@ -186,6 +194,14 @@ pub fn plan(take files: List<Scanned>, size: CardSize?) -> Card fails Refusal us
 
 pub fn Card.view(self, device: Device) -> read View {
   if device is :player { @player } else { @tablet }
+}
+
+fn by_path(take files: List<Scanned>) -> List<Scanned> {
+  claim is_permutation(result, old files)
+  claim every i in 1..result.size { result[i - 1].path <= result[i].path }
+
+  files.sort_by(file => file.path[..])
+  files
 }
 
 // An empty file needs no place.

@@ -41,3 +41,15 @@ test "a card has the size that was asked for, or the refusal names one that work
 
   expect card.layout.size == size and plan(files.reversed(), size) == card
 }
+
+test "the player's names don't depend on the files' bytes, or on the tablet's own files" (
+  takes: List<(u16, u8)>,
+  photos: List<u8>,
+) {
+  recorded =
+    List.filled_by(takes.size, i => file("Owls/dawn song {i}.wav", :both, takes[i].0, takes[i].1))
+  silent = recorded.map(each => file(each.path, :both, 0))
+  others = List.filled_by(photos.size, i => file("Owls/Dawn Song {i}.wav", :tablet, photos[i]))
+  expect plan(recorded + others, none).player.volume.paths()
+    == plan(silent, none).player.volume.paths()
+}

@@ -1,6 +1,33 @@
 // What follows from a Card's claims, in terms of the two devices' tables alone.
 part of card
 
+// A tree gets the same names in whatever order it's listed, and on a card of any size.
+pub proof fn names_are_repeatable(
+  files: List<Scanned>,
+  relisted: List<Scanned>,
+  size: CardSize?,
+  other_size: CardSize?,
+  device: Device,
+) {
+  require is_permutation(files, relisted), files.all_distinct(file => file.path)
+  claim if plan(files, size) returns card and plan(relisted, other_size) returns again {
+    card.view(device).entries == again.view(device).entries
+  }
+
+  have_one_order(files, relisted)
+}
+
+proof fn have_one_order(files: List<Scanned>, relisted: List<Scanned>) {
+  require is_permutation(files, relisted), files.all_distinct(file => file.path)
+  claim if by_path(files) returns a and by_path(relisted) returns b { a == b }
+
+  if by_path(files) returns a and by_path(relisted) returns b {
+    permutation_distinct(a, files, file => file.path)
+    permutation_distinct(b, files, file => file.path)
+    permutation_sorted(a, b, (x, y) => x.path < y.path)
+  }
+}
+
 // A file is in units that its device owns and that the other one reserves, so neither writes over
 // it.
 pub proof fn files_are_protected(card: Card, device: Device, file: File) {
