@@ -1,4 +1,6 @@
 // HERON, the tablet's format. Its tables are at the end of the card. See FORMATS.md.
+part proofs/heron
+
 import crc
 import cursor { Cursor }
 import ./device { Device }
@@ -26,23 +28,44 @@ pub spec fn size_of(volume: Volume) -> Int {
 }
 
 pub fn encode(volume: Volume) -> List<u8> {
+  require volume.device is :tablet
+  claim result == tables_bytes(volume) and result.size == size_of(volume)
+  claim every record in volume.records { is_writable(record) }
+
   var tables = volume.map.encode()
-  for record in volume.records {
-    tables.put_be32(u32(record.parent))
-    tables.push(if record.file is none { folder_kind } else { file_kind })
-    tables.push(u8(record.name.size))
-    tables.extend(record.name)
-    if record.file is some(file) {
-      tables.put_be32(u32(file.start / block_size))
-      tables.put_be64(u64(file.size))
-      tables.put_be32(file.checksum else panic("each of the tablet's files has a checksum"))
-    }
+  for at, record in volume.records {
+    invariant tables
+      == volume.map.own.bytes
+        + volume.map.reserved.bytes
+        + volume.records[..at].flat_map(record_bytes)
+    invariant tables.size
+      == unit_map.encoded_size(volume.device, volume.card_size)
+        + volume.records[..at].sum(done => record_size(done.name, done.file is not none))
+
+    put_record(edit tables, record)
   }
 
   tables
 }
 
+fn put_record(edit tables: List<u8>, record: Record) {
+  claim tables == old tables + record_bytes(record) and is_writable(record)
+  claim tables.size == old tables.size + record_size(record.name, record.file is not none)
+
+  tables.put_be32(u32(record.parent))
+  tables.push(if record.file is none { folder_kind } else { file_kind })
+  tables.push(u8(record.name.size))
+  tables.extend(record.name)
+  if record.file is some(file) {
+    tables.put_be32(u32(file.start / block_size))
+    tables.put_be64(u64(file.size))
+    tables.put_be32(file.checksum else panic("each of the tablet's files has a checksum"))
+  }
+}
+
 pub fn encode_label(card_size: CardSize, tables: [u8]) -> List<u8> {
+  claim is_label(result, card_size, tables.size, crc.crc32c(0, tables))
+
   var label = copy magic.bytes
   label.put_be32(u32(card_size / block_size))
   label.put_be32(u32(tables_start(card_size, tables.size) / block_size))
@@ -71,6 +94,13 @@ pub fn read<E>(card_size: CardSize, read_at: fn(Size, Size) -> List<u8> fails E)
 data Label { tables_start: Offset, tables_size: Offset, tables_checksum: u32 }
 
 fn decode_label(bytes: [u8], card_size: CardSize) -> Label fails Damage {
+  claim every written: Label {
+    if is_label(bytes, card_size, written.tables_size, written.tables_checksum)
+        and written.tables_start == tables_start(card_size, written.tables_size) {
+      succeeds and result == written
+    }
+  }
+
   claim if succeeds {
     result.tables_start + result.tables_size <= label_start(card_size)
   }
@@ -85,18 +115,51 @@ fn decode_label(bytes: [u8], card_size: CardSize) -> Label fails Damage {
 }
 
 fn decode_tables(label: Label, bytes: [u8], card_size: CardSize) -> Volume fails Damage {
+  claim every volume: Volume {
+    if is_written(volume, card_size, bytes) and label.tables_checksum == crc.crc32c(0, bytes) {
+      succeeds and result == volume
+    }
+  }
+
   if crc.crc32c(0, bytes) != label.tables_checksum { fail :bad_checksum }
-  var input = cursor.new(bytes), records = List<Record>()
+  var input = cursor.new(bytes)
   {
     map = unit_map.decode(input.bytes(unit_map.encoded_size(:tablet, card_size)))
-    while not input.is_at_end() { records.push(decode_record(edit input)) }
-    Volume(:tablet, card_size, map, records)
+    Volume(:tablet, card_size, map, decode_records(edit input))
   } catch cursor.Error(_) {
     fail Damage.bad_tables
   }
 }
 
+fn decode_records(edit input: Cursor) -> List<Record> {
+  claim every written: List<Record> {
+    if old input.rest == written.flat_map(record_bytes) and written.all(is_readable) {
+      succeeds and result == written
+    }
+  }
+
+  var records = List<Record>()
+  while not input.is_at_end() {
+    invariant every written: List<Record> {
+      if old input.rest == written.flat_map(record_bytes) and written.all(is_readable) {
+        records.is_prefix_of(written)
+          and input.rest == written[records.size..].flat_map(record_bytes)
+      }
+    }
+
+    records.push(decode_record(edit input))
+  }
+
+  records
+}
+
 fn decode_record(edit input: Cursor) -> Record {
+  claim every record: Record {
+    if is_readable(record) and (old input.rest).starts_with(record_bytes(record)) {
+      succeeds and result == record and old input.rest == record_bytes(record) + input.rest
+    }
+  }
+
   (parent, kind, name_size) = (Int(input.be32()), input.u8(), input.u8())
   name: Text = input.bytes(name_size).utf8() else fail Damage.bad_name
   if kind == folder_kind { return Record { parent, name, file: none } }

@@ -28,7 +28,7 @@ test "the format, worked by hand" {
 
   records_size = sample().records.sum(record => record_size(record.name, record.file is not none))
   expect tables.size == tables_size(card_size, records_size)
-  expect read_card(card_with(tables)) == sample()
+  expect read_card(card_with(tables)) == sample() and read_from(card_with(tables)) == sample()
 }
 
 test "a blank card, and one of another size, are refused" {
@@ -49,4 +49,12 @@ test "forged tables are refused, unless they're what the writer would write" (at
   if byte is some(value) { tables[index] = value } else { tables.truncate(index) }
   volume = read_card(card_with(tables)) catch _ { return }
   expect encode(volume) == tables
+}
+
+test "a forged label that puts the tables elsewhere is refused" {
+  var card = card_with(encode(sample()))
+  label = label_start(card_size)
+  card[label + each(12, 15, 16, 21)] ^= 1
+  card.store_be32(label + 28, crc.crc32c(0, card[label..label + 28]))
+  expect read_card(card) fails Damage.bad_tables
 }

@@ -111,7 +111,7 @@ fn touched(device: Device, layout: Layout, user: Device) -> Bitmap {
 }
 
 // The lowest bit of the first byte is number 0.
-pub type Bitmap { bytes: List<u8> }
+pub type Bitmap { pub readonly bytes: List<u8> }
 
 pub fn Bitmap.has(self, number: Int) -> Bool {
   0 <= number < 8 * @bytes.size and has_bit(@bytes[number / 8], number % 8)
