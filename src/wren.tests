@@ -25,6 +25,10 @@ test "the format, worked by hand" {
   expect tables[68..88] == concat(["Z          F", [0, 0, 0, 0], [0, 0, 0, 0]])
   expect tables[88..] == concat(["HOOT    WAVF", [4, 0, 0, 0], [0x88, 0x13, 0, 0]])
   expect read_tables(tables) == sample()
+
+  var card = tables
+  card.grow_to(samples.card_size, 0)
+  expect read_from(card) == sample()
 }
 
 test "a blank card, and one of another size, are refused" {
@@ -44,4 +48,12 @@ test "forged tables are refused, unless they're what the writer would write" (at
   forged = sealed(tables)
   volume = read_tables(forged) catch _ { return }
   expect encode(volume) == forged
+}
+
+test "forged records are refused if a dot is in a stem, or no folder lists them" {
+  var dotted = encode(sample()), orphaned = encode(sample())
+  dotted[48 + 1] = '.'
+  expect read_tables(sealed(dotted)) fails Damage.bad_name
+  orphaned[48 + 16] = 0
+  expect read_tables(sealed(orphaned)) fails Damage.bad_tree
 }
