@@ -89,9 +89,13 @@ pub spec fn Layout.is_card_of(
 
 // Returns none if any of the regions overlap, or are misaligned.
 pub fn Layout.of(take regions: List<Region>) -> Layout? {
+  claim if result is some(made) { is_permutation(made.regions, old regions) }
+
   regions.sort_by_int(region => region.start)
   var layout = Layout {}
-  for region in regions {
+  for at, region in regions {
+    invariant layout.regions == regions[..at]
+
     if region.start < layout.size or region.start % region.item.audience.alignment != 0 {
       return none
     }
