@@ -1,6 +1,7 @@
 // The command line.
 import cli
 import error
+import file_details
 import io
 import settings
 import system
@@ -60,7 +61,9 @@ SizeOption is FromText {
 
 fn build(folder: Path, card_path: Path, options: BuildOptions) {
   tree = io.Folder.open_to_read(folder)
-  if io.is_within(card_path, folder) {
+
+  // A save follows a link even if it leads to nothing yet, but `is_within` doesn't.
+  if io.is_within(file_details.resolve_link(card_path), folder) {
     fail error.other("the card can't be inside the folder that it's built from")
   }
 

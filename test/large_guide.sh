@@ -37,3 +37,16 @@ for make in "ln -s ../card" mkfifo; do
   rm guide/odd
 done
 cmp card again
+
+# A link can't put the card inside the tree, even if it leads to nothing yet.
+ln -s guide/new_card inside
+status=0
+"$PROGRAM" build guide inside 2> error || status=$?
+test "$status" = 1
+grep -q "can't be inside" error
+test ! -e guide/new_card
+
+# One that leads elsewhere is followed.
+ln -s linked_card outside
+"$PROGRAM" build guide outside > report_again
+cmp card linked_card
