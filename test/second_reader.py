@@ -1,5 +1,6 @@
 #!/usr/bin/env python3
 """Builds cards from awkward trees, and reads them with readers written from FORMATS.md alone."""
+import functools
 import os
 import random
 import re
@@ -10,6 +11,7 @@ import zlib
 CLUSTER, BLOCK = 3072, 4096
 FOLDERS = [b"Owls", b"owls", b"Reed Warblers", "Mésanges".encode(), b"St. Kilda", b"beeps"]
 STEMS = [b"song", b"SONG", b"Common Cuckoo", b"a\nb", b"caf\xe9", b"a\\b", b".hidden", b"x" * 200]
+LONG_RECORDING = random.Random(0).randbytes(2_200_000)  # It's read in several chunks.
 
 
 def run(*arguments):
@@ -18,6 +20,23 @@ def run(*arguments):
 
 def units(start, size, unit):
     return set(range(start // unit, -(-(start + size) // unit)))
+
+
+def crc32c_entry(value):
+    for _ in range(8):
+        value = value >> 1 ^ 0x82F63B78 * (value & 1)
+    return value
+
+
+CRC32C_TABLE = [crc32c_entry(byte) for byte in range(256)]
+
+
+@functools.cache
+def crc32c(data):
+    value = 0xFFFFFFFF
+    for byte in data:
+        value = value >> 8 ^ CRC32C_TABLE[(value ^ byte) & 255]
+    return value ^ 0xFFFFFFFF
 
 
 def read_map(data, count):
@@ -59,9 +78,11 @@ def read_wren(card):
 
 def read_heron(card):
     label = len(card) - BLOCK
-    magic, blocks, first, size = struct.unpack_from(">8sIIQ", card, label)
+    magic, blocks, first, size, tables_sum, label_sum = struct.unpack_from(">8sIIQII", card, label)
     start = first * BLOCK
     assert magic == b"HERONFS1" and blocks * BLOCK == len(card) and 0 <= label - start - size < BLOCK
+    assert label_sum == crc32c(card[label : label + 28])
+    assert tables_sum == crc32c(card[start : start + size])
     own, reserved, records = read_map(card[start : start + size], blocks)
     files, paths, at = {}, [], 0
     while at < len(records):
@@ -72,35 +93,62 @@ def read_heron(card):
         assert path not in paths and name_size <= 128 and len(path) <= 8 + is_file
         paths.append(path)
         if is_file:
-            block, file_size = struct.unpack_from(">IQ", records, at)
+            block, file_size, file_sum = struct.unpack_from(">IQI", records, at)
+            assert file_sum == crc32c(card[block * BLOCK : block * BLOCK + file_size])
             files[path] = (block * BLOCK, file_size)
             at += 16
     return files, [(start, size), (label, 32)], own, reserved
 
 
 def make_tree(top, rng):
-    """Returns the contents that are meant for the player, and those for the tablet."""
+    """Returns each content by its path, for the player and then for the tablet."""
     sizes = [0, 1, 500, 3072, 3073, 4096, 4097, 8192, 9216, 12288, 12289, 70_000]
     pool = [rng.randbytes(rng.choice(sizes)).replace(b"\0", b"\1") for _ in range(40)]
-    tree = {}
+    tree = {(b"dawn chorus.wav",): LONG_RECORDING}
     for _ in range(150):
         folders = rng.choices(FOLDERS, k=rng.choice([0, 1, 1, 2, 3, 10]))
         name = rng.choice(STEMS) + rng.choice([b".wav", b".flac", b".jpg", b".beep"])
-        tree[os.path.join(top, *folders, name)] = rng.choice(pool)
-    for path, content in tree.items():
+        tree[(*folders, name)] = rng.choice(pool)
+    for parts, content in tree.items():
+        path = os.path.join(top, *parts)
         os.makedirs(os.path.dirname(path), exist_ok=True)
         with open(path, "wb") as file:
             file.write(content)
     return [
-        sorted(content for path, content in tree.items() if not path.endswith(hidden))
+        {path: content for path, content in tree.items() if not path[-1].endswith(hidden)}
         for hidden in (b".jpg", b".beep")
     ]
+
+
+def paths_by_report(report, device, sources):
+    """Returns each file's path on the card, going by the report's list of renamed entries alone."""
+    section = rf"^Renamed for the {device} .*: (\d+)\n((?:  .*\n)*)"
+    count, lines = re.search(section, report, re.M).groups()
+    renamed = dict(re.findall(r"^  (.*?)/? -> (.*?)/? \(.*\)$", lines, re.M))
+    assert len(renamed) == int(count) == lines.count("\n")
+    unused = set(renamed)
+
+    def on_card(source):
+        if not source:
+            return ()
+        unchanged = on_card(source[:-1]) + source[-1:]
+        shown = b"/".join(source).decode(errors="replace").replace("\n", "\ufffd")
+        if shown not in renamed:
+            return unchanged
+        unused.discard(shown)
+        path = tuple(renamed[shown].encode().split(b"/"))
+        assert path != unchanged, "an entry is listed, but wasn't renamed"
+        return path
+
+    paths = {source: on_card(source) for source in sources}
+    assert not unused
+    return paths
 
 
 def check_card(seed):
     top = f"tree{seed}"
     meant = make_tree(top.encode(), random.Random(seed))
-    options = ["--tablet-only", "*.jpg", "--player-only", "*.beep"] + ["--size", "2M"] * (seed % 2)
+    options = ["--tablet-only", "*.jpg", "--player-only", "*.beep"] + ["--size", "6M"] * (seed % 2)
     report = run("build", top, "card", *options).decode()
     run("check", "card")
     with open("card", "rb") as file:
@@ -110,7 +158,11 @@ def check_card(seed):
     extents = set()
     for device, unit, other_unit in [(0, CLUSTER, BLOCK), (1, BLOCK, CLUSTER)]:
         files, tables, own, reserved = views[device]
-        assert sorted(card[at : at + size] for at, size in files.values()) == meant[device]
+        paths = paths_by_report(report, ["player", "tablet"][device], meant[device])
+        assert sorted(paths.values()) == sorted(files)
+        for source, content in meant[device].items():
+            at, size = files[paths[source]]
+            assert card[at : at + size] == content
         used = set(files.values()) | set(tables)
         extents |= used
         assert own == set().union(*(units(at, size, unit) for at, size in used))
@@ -125,12 +177,22 @@ def check_card(seed):
     for at, size in extents:
         rest[at : at + size] = bytes(size)
     assert not any(rest)
-    reported = [
-        int(re.search(rf"^ *{label} +([\d,]+)", report, re.M)[1].replace(",", ""))
-        for label in ["of which padding", "free", "The whole card"]
-    ]
-    assert reported[0] + reported[1] == len(card) - sum(size for _, size in extents)
-    assert reported[2] == len(card)
+
+    def reported(label):
+        return int(re.search(rf"^ *{label} +([\d,]+)", report, re.M)[1].replace(",", ""))
+
+    def total(extents):
+        return sum(size for _, size in extents)
+
+    assert reported("of which padding") + reported("free") == len(card) - total(extents)
+    assert reported("The whole card") == len(card)
+
+    players, tablets = (set(view[0].values()) for view in views)
+    assert reported("files for both") == total(players & tablets)
+    assert reported("files for the player only") == total(players - tablets)
+    assert reported("files for the tablet only") == total(tablets - players)
+    assert reported("player's tables") == total(views[0][1])
+    assert reported("tablet's tables and label") == total(views[1][1])
 
 
 for seed in range(10):
