@@ -1,9 +1,10 @@
 // These tests run the real main on a simulated machine.
+import crc
 import ./device { Audience }
 import ./samples { NearBoundary }
+import ./wren
 import server/scenarios {
   CommandResult, check_all_or_nothing, check_concurrent, read_file_bytes, run_command, write_file,
-  write_file,
 }
 
 fn with_tool(scene: fn()) {
@@ -222,5 +223,81 @@ test "check notices tables that come from two different builds" with scenarios {
     expect run_command("build other b --size 64K").exit_code == 0
     write_file("card", card_bytes("a")[..3072] + card_bytes("b")[3072..])
     expect run_command("check card") == failure(`"card": two files or tables overlap`)
+  })
+}
+
+// Any bytes that are followed by their own CRC-32C have the same CRC-32C.
+fn with_own_checksum(text: Str) -> List<u8> {
+  var bytes = copy text.bytes
+  bytes.put_le32(crc.crc32c(0, text))
+  bytes
+}
+
+test "recordings of one size and checksum aren't taken for copies" with scenarios {
+  (hoot, toot) = (with_own_checksum("hoot"), with_own_checksum("toot"))
+  expect crc.crc32c(0, hoot) == crc.crc32c(0, toot)
+  with_tool(() => {
+    write_file("tree/A", hoot)
+    write_file("tree/B", toot)
+    expect run_command("build tree card").exit_code == 0
+    for device in Device.all {
+      expect run_command("extract card {device} --as {device}") == CommandResult {}
+      expect card_bytes("{device}/A") == hoot and card_bytes("{device}/B") == toot
+    }
+  })
+}
+
+// Sets a byte of one device's tables, and mends their checksums so that its reader gets past them.
+fn forge(edit card: List<u8>, device: Device, at: Size, byte: u8) {
+  match device {
+    :player => {
+      size = wren.tables_size(card.size, card.load_le32(12))
+      card[24 + at % (size - 24)] = byte
+      card.store_le32(16, crc.crc32(0, card[24..size]))
+      card.store_le32(20, crc.crc32(0, card[..20]))
+    }
+    :tablet => {
+      label = card.size - 4096
+      (start, size) = (Int(card.load_be32(label + 12)) * 4096, Int(card.load_be64(label + 16)))
+      card[start + at % size] = byte
+      card.store_be32(label + 24, crc.crc32c(0, card[start..start + size]))
+      card.store_be32(label + 28, crc.crc32c(0, card[label..label + 28]))
+    }
+  }
+}
+
+test "forged tables crash no command, and a card that check passes can be extracted" (
+  device: Device,
+  edits: List<(u8, u8)>,
+) with scenarios {
+  set_time_limit(120s)
+  with_tool(() => {
+    expect run_command("build in card --tablet-only *.jpg").exit_code == 0
+    var bytes = card_bytes()
+    for (at, byte) in edits.first_items(3) { forge(edit bytes, device, at, byte) }
+    write_file("card", bytes)
+
+    listed = run_command("list card --as {device}")
+    extracted = run_command("extract card out --as {device}")
+    checked = run_command("check card")
+    for outcome in [listed, extracted, checked] {
+      expect outcome.exit_code == if outcome.stderr.is_empty() { 0 } else { 1 }
+    }
+
+    expect listed.exit_code <= extracted.exit_code <= checked.exit_code
+  })
+}
+
+test "check notices a map that frees the other device's tables" with scenarios {
+  with_tool(() => {
+    expect run_command("build in card --size 64K").exit_code == 0
+
+    // The player's last byte of map reserves the label, and the tablet's third reserves block 0.
+    (device, at) = each((Device.player, 5), (Device.tablet, 2))
+    var bytes = card_bytes()
+    forge(edit bytes, device, at, 0)
+    write_file("card", bytes)
+    expect run_command("check card")
+      == failure(`"card": the ` + "{device}'s map doesn't match what the two formats use")
   })
 }
