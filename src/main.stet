@@ -60,6 +60,11 @@ SizeOption is FromText {
 }
 
 fn build(folder: Path, card_path: Path, options: BuildOptions) {
+  // Its only change to the disk is one all-or-nothing save, and no report is printed without that.
+  claim never uses files except [files.read, io.save_with]
+  claim io.save_with.calls.size <= 1
+  claim before io.write_stdout(_) { io.save_with returned _ }
+
   tree = io.Folder.open_to_read(folder)
 
   // A save follows a link even if it leads to nothing yet, but `is_within` doesn't.

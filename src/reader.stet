@@ -10,6 +10,8 @@ import ./volume { Damage, File, Volume }
 import ./wren
 
 pub fn read_volume(card: io.File, device: Device) -> Volume {
+  claim never uses files except [files.read]
+
   size = CardSize.of(card.size()) else fail error.other("{card.name}: no card has this size")
   match device {
     :player => wren.read(size, (at, count) => read_exactly(card, at, count))
@@ -59,6 +61,9 @@ pub fn extract(card: io.File, device: Device, to: Path) {
 
 // Fails unless both formats are readable and agree, and the tablet's files match their checksums.
 pub fn check(card: io.File) {
+  claim never uses files except [files.read]
+  claim if succeeds { audit.check returned _ }
+
   tablet = read_volume(card, :tablet)
   audit.check(read_volume(card, :player), tablet) catch fault {
     fail error.other("{card.name}: {fault}")
