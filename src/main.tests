@@ -301,3 +301,11 @@ test "check notices a map that frees the other device's tables" with scenarios {
       == failure(`"card": the ` + "{device}'s map doesn't match what the two formats use")
   })
 }
+
+test "hidden files and folders go on the card" with scenarios {
+  with_tool(() => {
+    write_file("tree/.calls/.rare/.hoot", "hoot")
+    expect run_command("build tree card").exit_code == 0
+    expect run_command("list card --as tablet").stdout == "12288  4  .calls/.rare/.hoot\n"
+  })
+}

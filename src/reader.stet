@@ -42,6 +42,8 @@ fn read_file(card: io.File, path: Str, file: File, add: fn([u8]) fails io.Error)
 
 // Copies everything that the device sees into a folder that's new or empty.
 pub fn extract(card: io.File, device: Device, to: Path) {
+  claim if succeeds { io.Folder.sync_tree returned _ }
+
   seen = read_volume(card, device)
   folder = io.Folder.open_or_create(to)
   if not folder.list_names().is_empty() { fail folder.error("", :not_empty) }

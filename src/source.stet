@@ -33,6 +33,9 @@ pub fn scan(tree: io.Folder, paths: [Text], selection: Selection) -> List<Scanne
 }
 
 fn fingerprint_of(file: io.File) -> Fingerprint {
+  // A file that changes while it's hashed could be matched with a copy that isn't one.
+  claim if succeeds { io.File.fail_if_changed returned _ }
+
   var digest = Sha256.new(), checksum = u32(0)
   file.fail_if_changed(() => file.read_with(chunk => {
     digest.add(chunk)
