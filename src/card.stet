@@ -183,12 +183,9 @@ pub fn plan(take files: List<Scanned>, size: CardSize?) -> Card fails Refusal us
     view_of(:player, player, merged.contents, placed),
     view_of(:tablet, tablet, merged.contents, placed),
   )
-  prove wren.size_of(player_view.volume) == wren.tables_size(placed.size, player_view.entries.size)
   prove tablet_view.volume.records.sum(
     record => heron.record_size(record.name, record.file is not none)
   ) == tablet_records
-  prove heron.size_of(tablet_view.volume) == heron.tables_size(placed.size, tablet_records)
-  prove has_tables(placed, player_view.volume, tablet_view.volume)
   Card { merged, layout: placed, player: player_view, tablet: tablet_view }
 }
 
@@ -212,10 +209,6 @@ fn items_of(stored: [Scanned]) -> List<Item> {
 
   var items = List<Item>()
   for at, content in stored {
-    invariant every item: Item {
-      items.count_of(item) == if is_item_of(item, stored[..at]) { 1 } else { 0 }
-    }
-
     if content.fingerprint.size > 0 { items.push(item_of(at, content)) }
   }
 
@@ -236,7 +229,6 @@ fn view_of(device: Device, take entries: List<Entry>, stored: [Scanned], placed:
 
   var starts = List<Offset>.filled(stored.size, 0)
   for done, region in placed.regions {
-    invariant starts.size == stored.size
     invariant every earlier in placed.regions[..done] {
       if earlier.item.purpose is :content(at) {
         any found in placed.regions {
@@ -251,12 +243,6 @@ fn view_of(device: Device, take entries: List<Entry>, stored: [Scanned], placed:
   prove every at, content in stored {
     content.fingerprint.size == 0
       or any region in placed.regions { region.item == item_of(at, content) }
-  }
-
-  prove every at, content in stored {
-    content.fingerprint.size == 0 or any region in placed.regions {
-      region.item == item_of(at, content) and region.start == starts[at]
-    }
   }
 
   records = entries.map(entry => Record {

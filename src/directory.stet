@@ -55,6 +55,8 @@ pub fn plan(device: Device, files: [SourceFile]) -> List<Entry> uses nothing {
 
     invariant is_grouped(device, members)
     invariant every i in 1..entries.size { is_in_its_folder(device, entries, i) }
+
+    // A folder that's still to be filled is in the queue, or in another that's still to be filled.
     invariant every folder, _ in members {
       is_listed(members, folder) or any i in parent..entries.size { entries[i].source == folder }
     }
@@ -66,6 +68,7 @@ pub fn plan(device: Device, files: [SourceFile]) -> List<Entry> uses nothing {
     parent += 1
   }
 
+  // The queue is empty, so no folder is left over.
   prove every folder, _ in members { false } by { none_is_left(members, folder) }
   entries
 }
@@ -97,7 +100,6 @@ fn add_folder(
 
   var named = names.assign(device, wishes)
   named.sort_by(entry => entry.name[..])
-  prove is_permutation(named.map(entry => entry.wish), old wishes)
   for at, entry in named {
     invariant (old entries).is_prefix_of(entries) and entries.size == old entries.size + at
     invariant every i in old entries.size..entries.size {
@@ -119,7 +121,7 @@ fn add_folder(
       content: if is_folder {
         none
       } else {
-        content_of.get(source) else panic("{source} is a file")
+        content_of.get(source) else panic("each file has a content")
       },
       source,
       change: entry.change,

@@ -33,17 +33,7 @@ pub fn encode(volume: Volume) -> List<u8> {
   claim every record in volume.records { is_writable(record) }
 
   var tables = volume.map.encode()
-  for at, record in volume.records {
-    invariant tables
-      == volume.map.own.bytes
-        + volume.map.reserved.bytes
-        + volume.records[..at].flat_map(record_bytes)
-    invariant tables.size
-      == unit_map.encoded_size(volume.device, volume.card_size)
-        + volume.records[..at].sum(done => record_size(done.name, done.file is not none))
-
-    put_record(edit tables, record)
-  }
+  for record in volume.records { put_record(edit tables, record) }
 
   tables
 }

@@ -183,6 +183,8 @@ fn arrange(
   tables = Item { purpose: :tablet_tables, audience: :tablet, size: tablet_tables }
   label = Item { purpose: :tablet_label, audience: :tablet, size: label_size }
   layout.place(tables, not_before: card_size - label.footprint() - tables.footprint())
+
+  // The tables end on a block, so the label follows them with no gap, and its block ends the card.
   spec before = layout
   prove layout.size % 4096 == 0
   prove layout.regions[layout.regions.size - 1].item == tables
@@ -236,14 +238,7 @@ fn Layout.place_all(edit self, items: [Item], audience: Audience) {
     }
   }
 
-  for at, item in items {
-    invariant (old @regions).is_prefix_of(@regions)
-    invariant every each: Item {
-      @places_of(each)
-        == (old self).places_of(each)
-          + if each.audience == audience { items[..at].count_of(each) } else { 0 }
-    }
-
+  for item in items {
     if item.audience == audience { @place(item) }
   }
 }

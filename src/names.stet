@@ -53,6 +53,7 @@ pub fn assign(device: Device, take wishes: List<Wish>) -> List<Named> uses nothi
     wish => (Int(least_change(device, wish.own_name())), wish.source.count("/"), wish.source[..])
   )
 
+  // So all the legal names come first.
   prove every j in 0..wishes.size {
     every i in 0..j {
       if is_legal(device, wishes[j].own_name()) { is_legal(device, wishes[i].own_name()) }

@@ -96,12 +96,7 @@ fn touched(device: Device, layout: Layout, user: Device) -> Bitmap {
   claim 2 * result.bytes.size == encoded_size(device, layout.size)
 
   var units = Bitmap { bytes: List.filled(encoded_size(device, layout.size) / 2, u8(0)) }
-  for at, region in layout.regions {
-    invariant 2 * units.bytes.size == encoded_size(device, layout.size)
-    invariant every unit: Int {
-      units.has(unit) == touches(layout.regions[..at], user, device, unit)
-    }
-
+  for region in layout.regions {
     if not region.item.audience.includes(user) { continue }
     end = region.start + region.item.size_on(user)
     units.add_range(region.start / device.unit_size, end.ceil_div(device.unit_size))

@@ -103,6 +103,7 @@ pub fn Volume.new(
       if records[i].file is none { depths[i] == depth_of(records, i) }
     }
 
+    // Each record follows the one before it, and so all the earlier ones. That makes names unique.
     invariant every j in 0..at {
       every i in 0..j { comes_before(records[i], records[j]) }
     }

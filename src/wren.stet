@@ -58,7 +58,6 @@ fn encode_body(volume: Volume) -> List<u8> {
   proof is_a_tree(volume)
   var entry_counts = List.filled(records.size, 0)
   for at in 1..records.size {
-    invariant entry_counts.size == records.size
     invariant every folder in 0..records.size {
       entry_counts[folder] == records[1..at].count(record => record.parent == folder)
     }
@@ -72,9 +71,7 @@ fn encode_body(volume: Volume) -> List<u8> {
     invariant body
       == volume.map.own.bytes + volume.map.reserved.bytes + records_bytes(records, 0, at)
 
-    proof entries_follow(records, at)
     proof one_more_record(records, 0, at)
-    spec before = body
     put_name(edit body, record.name)
     if record.file is some(file) {
       put_fields(edit body, file_kind, u32(file.start / cluster_size), u32(file.size))
@@ -82,8 +79,6 @@ fn encode_body(volume: Volume) -> List<u8> {
       put_fields(edit body, folder_kind, u32(next_entry), u32(entry_counts[at]))
       next_entry += entry_counts[at]
     }
-
-    prove body == before + record_bytes(records, at)
   }
 
   body
@@ -95,7 +90,6 @@ fn put_name(edit body: List<u8>, name: Str) {
 
   (stem, extension) = name.cut('.')
   proof pads_ascii(stem, names.player_stem_size)
-  proof pads_ascii(extension else "", names.player_extension_size)
   body.extend(stem.pad_end(names.player_stem_size))
   body.extend((extension else "").pad_end(names.player_extension_size))
 }

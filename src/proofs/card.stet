@@ -22,7 +22,6 @@ proof fn have_one_order(files: List<Scanned>, relisted: List<Scanned>) {
   claim if by_path(files) returns a and by_path(relisted) returns b { a == b }
 
   if by_path(files) returns a and by_path(relisted) returns b {
-    permutation_distinct(a, files, file => file.path)
     permutation_distinct(b, files, file => file.path)
     permutation_sorted(a, b, (x, y) => x.path < y.path)
   }
@@ -88,13 +87,6 @@ proof fn has_one_region(placed: Layout, stored: [Scanned], i: Int, j: Int) {
   require stores_once(placed, stored), 0 <= i < j < placed.regions.size
   claim placed.regions[i].item.purpose is not :content(_)
     or placed.regions[i].item.purpose != placed.regions[j].item.purpose
-
-  spec item = placed.regions[i].item
-  prove placed.regions[..j].count(region => region.item == item) >= 1
-  prove if placed.regions[j].item == item {
-    placed.regions[..j + 1].count(region => region.item == item) >= 2
-      and placed.places_of(item) >= 2
-  }
 }
 
 spec fn has_file(view: View, file: File) -> Bool {
@@ -125,6 +117,4 @@ proof fn items_are_stored_once(
 
   require placed.is_card_of(items, player_tables, tablet_tables)
   claim stores_once(placed, stored)
-
-  prove every region in placed.regions { placed.places_of(region.item) >= 1 }
 }

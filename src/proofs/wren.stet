@@ -169,6 +169,4 @@ proof fn one_more_record(records: [Record], from: Int, at: Int) {
 proof fn pads_ascii(word: [u8], size: Size) {
   require word.size <= size, every byte in word { byte < 128 }
   claim word.pad_end(size, ' ') == padded(word, size)
-
-  prove every n in 0..=word.size { word[..n].char_count() == n }
 }
