@@ -30,8 +30,8 @@
 - A link, a pipe or a device in the tree stops the build, as does a file that changes while it's read.
 - A file that matches both `--player-only` and `--tablet-only` stops the build, and so does one of
   4 GiB or more that's meant for the player. A pattern that matches nothing gets a warning.
-- `build` replaces whatever file CARD names, but CARD can't be inside FOLDER. The report is printed
-  after the card is saved.
+- `build` replaces whatever file CARD names, but CARD can't be inside FOLDER, or be a link that
+  leads there. The report is printed after the card is saved.
 - Without `--size`, a card is as large as its layout needs. The packing is greedy, so a smaller
   layout may exist.
 - `extract` needs a new or empty folder. It stops at the first damaged file, and leaves those before it.

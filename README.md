@@ -59,27 +59,58 @@ Files are streamed. On four cores, a guide of 10,000 recordings and 4 GB took 5 
 memory, where copying the finished card took 4 seconds.
 
 ## What's proved
-These are about the plan for a card, whenever there is one.
-- No two stored contents have the same size and hashes, and each file is matched to a content with
-  its own, which is kept for all of that file's devices. Files with the same SHA-256 are taken to
-  have the same bytes.
+**The plan for a card,** whenever there is one. It starts from each file's path, devices, size and
+hashes, and files with the same size and hashes are taken to have the same bytes.
+- Each device has exactly one entry for each file that's meant for it, in that file's own folder,
+  and none for any other file. The entry's record points to the place for that file's bytes.
+- Each content has one place, or none if it's empty. Files with the same bytes share it, on either
+  device, and files with different bytes don't overlap.
 - Nothing in the layout overlaps, even in the unused end of a cluster or a block. Everything is on
-  the card, and starts on a boundary of each device that uses it.
-- Neither format's map has a free unit that shares a byte with a unit that either format uses.
-- The names that are chosen for a folder are all different.
+  the card, and starts on a boundary of each device that uses it. Each format's tables are where its
+  reader looks, in just the room that their bytes take, and no file is on them.
+- Each bitmap marks the units that FORMATS.md says, and no others. The reserved one alone covers all
+  of the other device's units, so a device that clears its own bits still can't write over them.
+- Every name is legal, and no two in a folder are the same. A legal name is only lost to another
+  entry whose own name it is.
+- The same files get the same names, in whatever order they're listed and on a card of any size.
 - The pieces that the card is written from, and that the report adds up, cover each byte just once.
+  Each file or table is one piece, at its place and of its size. Each piece is under the right
+  heading, and none that's called free is in a unit that's in use.
+- A card has the size that was asked for. A file is refused as too large just when it's meant for
+  the player, and is 4 GiB or more.
 
-Also, no bytes, however damaged, can make the decoding of either format's tables panic.
+**The tables' bytes.**
+- Each format's decoder gives back the very records and map that were encoded, from any card that
+  has those bytes in their place.
+- No bytes, however damaged, can make either decoder panic. What one accepts is a sorted tree of a
+  legal depth, with legal and unique names, whose files are aligned and on the card.
+
+**The commands.**
+- `check`'s comparison of the two formats only passes if every file is in units that its device owns
+  and that the other reserves.
+- `build` changes the disk by one all-or-nothing save at most, and prints its report only after it.
+
+## Where the proofs stop
+- They don't reach the files' bytes. Listing and hashing the tree, writing the pieces in turn, and
+  reading the card's file are only tested.
+- They don't say that planning ends, or that a tree which would fit is never refused as too large.
+- They use the code's own rules for which names are legal, and where a folder that's too deep goes.
+- They don't cover running out of memory. A reader holds a format's tables whole, and a header or a
+  label that's forged, checksum and all, can say that those are nearly as large as the card.
 
 ## What's checked on every build
-Each directory is sorted and within its depth, and its names are legal and unique. Each file's size
-and checksum, as it's copied, are those that it had when it was hashed.
+Each directory is sorted and within its depth, or else the build stops before it writes. Each
+content's size and CRC-32C, as it's copied, are those that it had when it was hashed.
 
 ## What's only tested
-- That each device reads back exactly its files, with the same bytes. That includes giving each
-  content a place, building the directories, and turning them and the maps into bytes. A second pair
-  of readers, in Python, reads real cards too.
-- That the same tree gives the same names and the same card, in whatever order it's listed.
-- That each piece is reported under the right heading, and the list of renamed entries.
+- That each device reads back exactly its files, with the same bytes, from a card that was really
+  written. A second pair of readers, in Python and from FORMATS.md alone, reads real cards too.
+- Which devices a pattern keeps a file for, which names are legal, how a name is shortened, and how
+  a folder is lifted.
+- That the same tree gives the very same card, and that the player's names don't depend on the
+  files' bytes or on the tablet's own files.
+- That a tree which fits is built, and that a refusal names a size that works.
+- The report's text and totals, and that its list of renamed entries leads to every file.
 - That a kill, a power cut, a failing disk or a second build leaves one whole card.
-- That `check` notices damage.
+- That `check` passes what `build` writes, and notices overlaps and damage, and that forged tables
+  don't crash `list`, `extract` or `check`.
