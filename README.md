@@ -74,8 +74,8 @@ hashes, and files with the same size and hashes are taken to have the same bytes
   entry whose own name it is.
 - The same files get the same names, in whatever order they're listed and on a card of any size.
 - The pieces that the card is written from, and that the report adds up, cover each byte just once.
-  Each file or table is one piece, at its place and of its size. Each piece is under the right
-  heading, and none that's called free is in a unit that's in use.
+  Each file or table is one piece, at its place, of its size and under its heading. What's called
+  padding after it is the rest of its last unit, and nothing that's called free is in use.
 - A card has the size that was asked for. A file is refused as too large just when it's meant for
   the player, and is 4 GiB or more.
 
@@ -110,7 +110,8 @@ content's size and CRC-32C, as it's copied, are those that it had when it was ha
 - That the same tree gives the very same card, and that the player's names don't depend on the
   files' bytes or on the tablet's own files.
 - That a tree which fits is built, and that a refusal names a size that works.
-- The report's text and totals, and that its list of renamed entries leads to every file.
+- The report's text and totals, that padding for alignment isn't called free, and that the list of
+  renamed entries leads to every file.
 - That a kill, a power cut, a failing disk or a second build leaves one whole card.
 - That `check` passes what `build` writes, and notices overlaps and damage, and that forged tables
   don't crash `list`, `extract` or `check`.
