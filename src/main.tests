@@ -4,7 +4,8 @@ import ./device { Audience }
 import ./samples { NearBoundary }
 import ./wren
 import server/scenarios {
-  CommandResult, check_all_or_nothing, check_concurrent, read_file_bytes, run_command, write_file,
+  CommandResult, check_all_or_nothing, check_concurrent, main_host, read_file_bytes, run_command,
+  write_file,
 }
 
 fn with_tool(scene: fn()) {
@@ -188,6 +189,31 @@ test "extract overwrites nothing, and writes no damaged recording" with scenario
     expect run_command("extract card out --as tablet")
       == failure(`"card": BEST.WAV doesn't match its checksum`)
     expect read_file_bytes("out/BEST.WAV") is none
+  })
+}
+
+test "extract doesn't put one file over another on a disk that ignores case" with scenarios {
+  with_tool(() => {
+    write_file("tree/HOOT.wav", "barn owl")
+    write_file("tree/hoot.wav", "tawny owl")
+    expect run_command("build tree card").exit_code == 0
+
+    main_host().edit_disk(disk => { disk.ignores_case = true })
+    expect run_command("extract card out --as tablet").exit_code == 1
+    expect card_bytes("out/HOOT.wav") == "barn owl".bytes
+  })
+}
+
+// What `io.save` leaves beside a file named "card" if it's killed, and removes at the next save.
+const unfinished_save = ".card.b5614e90e87b455f.saving~"
+
+test "extract keeps a file that's named like an unfinished save of another" with scenarios {
+  with_tool(() => {
+    write_file("tree/card", "whole")
+    write_file("tree/{unfinished_save}", "part")
+    expect run_command("build tree card").exit_code == 0
+    expect run_command("extract card out --as tablet") == CommandResult {}
+    expect read_file_bytes("out/{unfinished_save}") == "part".bytes
   })
 }
 
