@@ -217,6 +217,41 @@ test "extract keeps a file that's named like an unfinished save of another" with
   })
 }
 
+table Place | folder: Str {
+  top       | ""
+  lower     | "owls/"
+  mixed     | "Owls/"
+}
+
+table Lookalike | text: Str {
+  lower         | "card"
+  upper         | "CARD"
+  folder        | "OWLS"
+  leftover      | unfinished_save
+}
+
+test "extract gives every file, and only fails if the disk can't tell two names apart" (
+  wanted: List<(Place, Lookalike)>,
+  ignores_case: Bool,
+) with scenarios {
+  set_time_limit(120s)
+  paths = Set.of(wanted.map(((place, name)) => "{place.folder}{name.text}") + ["Z"]).keys()
+  on_disk = paths.map(path => if ignores_case { path.lower_ascii() } else { path })
+  has_clash =
+    on_disk.any(path => on_disk.count(other => other == path or other.starts_with("{path}/")) > 1)
+
+  with_tool(() => {
+    for path in paths { write_file("tree/{path}", path) }
+    expect run_command("build tree card").exit_code == 0
+
+    main_host().edit_disk(disk => { disk.ignores_case = ignores_case })
+    expect run_command("extract card out --as tablet").exit_code == if has_clash { 1 } else { 0 }
+    if not has_clash {
+      for path in paths { expect read_file_bytes("out/{path}") == path.bytes }
+    }
+  })
+}
+
 test "each reader needs only its own tables" with scenarios {
   with_tool(() => {
     expect run_command("build in card").exit_code == 0

@@ -42,6 +42,15 @@ fn read_file(card: io.File, path: Str, file: File, add: fn([u8]) fails io.Error)
 
 // Copies everything that the device sees into a folder that's new or empty.
 pub fn extract(card: io.File, device: Device, to: Path) {
+  // It makes no call that can replace a file.
+  claim never uses files except [
+    files.read,
+    io.Folder.open_or_create,
+    io.Folder.make_folders,
+    io.Folder.stage_with,
+    io.Folder.rename_new,
+    io.Folder.sync_tree,
+  ]
   claim if succeeds { io.Folder.sync_tree returned _ }
 
   seen = read_volume(card, device)
