@@ -35,5 +35,6 @@
 - Without `--size`, a card is as large as its layout needs. The packing is greedy, so a smaller
   layout may exist.
 - `extract` needs a new or empty folder. It stops at the first damaged file, and leaves those before it.
+  On a disk that ignores case, it also stops at a file or a folder whose name is taken there.
 - The player's format has no checksums for files, so damage to a file that only the player sees
   goes unnoticed, and `extract --as player` doesn't notice damage to any file.

@@ -188,7 +188,7 @@ test "extract overwrites nothing, and writes no damaged recording" with scenario
     write_file("card", bytes)
     expect run_command("extract card out --as tablet")
       == failure(`"card": BEST.WAV doesn't match its checksum`)
-    expect read_file_bytes("out/BEST.WAV") is none
+    expect read_file_bytes(each("out/BEST.WAV", "out/.unfinished")) is none
   })
 }
 
@@ -199,8 +199,21 @@ test "extract doesn't put one file over another on a disk that ignores case" wit
     expect run_command("build tree card").exit_code == 0
 
     main_host().edit_disk(disk => { disk.ignores_case = true })
-    expect run_command("extract card out --as tablet").exit_code == 1
+    expect run_command("extract card out --as tablet")
+      == failure(`"out/hoot.wav": this disk takes its name for another entry's`)
     expect card_bytes("out/HOOT.wav") == "barn owl".bytes
+  })
+}
+
+test "extract doesn't merge two folders on a disk that ignores case" with scenarios {
+  with_tool(() => {
+    write_file("tree/Owls/barn.wav", "barn owl")
+    write_file("tree/owls/tawny.wav", "tawny owl")
+    expect run_command("build tree card").exit_code == 0
+
+    main_host().edit_disk(disk => { disk.ignores_case = true })
+    expect run_command("extract card out --as tablet")
+      == failure(`"out/owls": this disk takes its name for another entry's`)
   })
 }
 
@@ -228,6 +241,8 @@ table Lookalike | text: Str {
   upper         | "CARD"
   folder        | "OWLS"
   leftover      | unfinished_save
+  draft         | ".unfinished"
+  upper_draft   | ".UNFINISHED~"
 }
 
 test "extract gives every file, and only fails if the disk can't tell two names apart" (
@@ -236,9 +251,8 @@ test "extract gives every file, and only fails if the disk can't tell two names 
 ) with scenarios {
   set_time_limit(120s)
   paths = Set.of(wanted.map(((place, name)) => "{place.folder}{name.text}") + ["Z"]).keys()
-  on_disk = paths.map(path => if ignores_case { path.lower_ascii() } else { path })
-  has_clash =
-    on_disk.any(path => on_disk.count(other => other == path or other.starts_with("{path}/")) > 1)
+  entries = Set.of(paths + paths.map(path => path.cut('/').0)).keys()
+  has_clash = ignores_case and Set.of(entries.map(entry => entry.lower_ascii())).size < entries.size
 
   with_tool(() => {
     for path in paths { write_file("tree/{path}", path) }
@@ -248,6 +262,22 @@ test "extract gives every file, and only fails if the disk can't tell two names 
     expect run_command("extract card out --as tablet").exit_code == if has_clash { 1 } else { 0 }
     if not has_clash {
       for path in paths { expect read_file_bytes("out/{path}") == path.bytes }
+    }
+  })
+}
+
+test "whichever write fails, extract leaves only whole files" with scenarios {
+  with_tool(() => {
+    expect run_command("build other card").exit_code == 0
+    step = each(0..10)
+    main_host().edit_disk(disk => { disk.failing_changes = [step] })
+    result = run_command("extract card out --as tablet")
+
+    expect read_file_bytes("out/.unfinished") is none
+    if read_file_bytes("out/a.wav") is some(bytes) {
+      expect bytes == "cuckoo".bytes
+    } else {
+      expect result.exit_code == 1
     }
   })
 }

@@ -42,15 +42,17 @@ fn read_file(card: io.File, path: Str, file: File, add: fn([u8]) fails io.Error)
 
 // Copies everything that the device sees into a folder that's new or empty.
 pub fn extract(card: io.File, device: Device, to: Path) {
-  // It makes no call that can replace a file.
+  // It makes no call that can replace a file, and it removes nothing but its own draft.
   claim never uses files except [
     files.read,
     io.Folder.open_or_create,
     io.Folder.make_folders,
     io.Folder.stage_with,
     io.Folder.rename_new,
+    io.Folder.remove,
     io.Folder.sync_tree,
   ]
+  claim before io.Folder.remove(_, removed, _) { last io.Folder.stage_with(at: removed) returned _ }
   claim if succeeds { io.Folder.sync_tree returned _ }
 
   seen = read_volume(card, device)
@@ -59,15 +61,37 @@ pub fn extract(card: io.File, device: Device, to: Path) {
 
   // One sync at the end is much quicker than one for each file.
   paths = seen.paths()
+  draft = draft_name(paths)
   for at in 1..paths.size {
+    // The tablet tells apart names that some disks don't, such as hoot.wav and HOOT.wav.
+    if folder.exists(paths[at]) {
+      fail error.other("{folder.name_of(paths[at])}: this disk takes its name for another entry's")
+    }
+
     if seen.records[at].file is some(file) {
-      folder.save_with(paths[at], durable: false, add => read_file(card, paths[at], file, add))
+      folder.stage_with(
+        paths[at],
+        at: draft,
+        durable: false,
+        add => read_file(card, paths[at], file, add),
+      )
+      folder.rename_new(draft, paths[at], durable: false) catch e {
+        folder.remove(draft, durable: false)
+        fail e
+      }
     } else {
       folder.make_folders(paths[at], durable: false)
     }
   }
 
   folder.sync_tree()
+}
+
+// A file is written under this name, and only gets its own when it's whole.
+fn draft_name(paths: [Text]) -> Text {
+  var name = ".unfinished"
+  while paths.any(path => path.equals_no_case_ascii(name)) { name.push('~') }
+  name
 }
 
 // Fails unless both formats are readable and agree, and the tablet's files match their checksums.
