@@ -1,0 +1,26 @@
+#!/usr/bin/env python3
+"""Stops a build with each signal that asks it to, while it's writing the card."""
+import os
+import signal
+import subprocess
+import time
+
+os.makedirs("guide")
+os.makedirs("cards")
+for path, text in [("guide/hoot.wav", "hoot"), ("cards/card", "the old card")]:
+    with open(path, "w") as file:
+        file.write(text)
+
+for number in [signal.SIGINT, signal.SIGTERM, signal.SIGHUP]:
+    build = subprocess.Popen(
+        [os.environ["PROGRAM"], "build", "guide", "cards/card", "--size", "8G"],
+        preexec_fn=lambda: signal.signal(number, signal.SIG_DFL),  # Whoever runs this may ignore it.
+    )
+    while build.poll() is None and os.listdir("cards") == ["card"]:
+        time.sleep(0.001)
+    build.send_signal(number)
+
+    assert build.wait() == -number
+    assert os.listdir("cards") == ["card"], os.listdir("cards")
+    with open("cards/card") as file:
+        assert file.read(100) == "the old card"
