@@ -1,11 +1,12 @@
 // These tests run the real main on a simulated machine.
 import crc
+import tasks
 import ./device { Audience }
 import ./samples { NearBoundary }
 import ./wren
 import server/scenarios {
   CommandResult, check_all_or_nothing, check_concurrent, main_host, read_file_bytes, run_command,
-  write_file,
+  start_command, write_file,
 }
 
 fn with_tool(scene: fn()) {
@@ -128,6 +129,28 @@ test "whatever fails, the card is the old one or the new one" with scenarios {
   with_tool(() => {
     expect run_command("build in card").exit_code == 0
     check_all_or_nothing("build other card")
+  })
+}
+
+fn files_below(folder: Str) -> List<Text> {
+  main_host().edit_disk(disk => disk.files.keys()).filter(path => path.starts_with("{folder}/"))
+}
+
+test "whenever Ctrl-C comes, it leaves no part of a file" with scenarios {
+  set_time_limit(120s)
+  (command, output) =
+    each(("build other out/card", "out/card"), ("extract whole out --as tablet", "out/a.wav"))
+  delay = each(0..40)
+  with_tool(() => {
+    expect run_command("build other whole").exit_code == 0
+    whole = card_bytes(if output == "out/card" { "whole" } else { "other/a.wav" })
+    main_host().edit_disk(disk => { disk.folders["out"] = true })
+
+    process = start_command(command)
+    _ = tasks.sleep(1ms * delay)
+    process.signal(:int)
+    expect process.wait_for_exit(1s) is not none
+    for path in files_below("out") { expect path == output and card_bytes(path) == whole }
   })
 }
 
