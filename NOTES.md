@@ -32,6 +32,8 @@
   4 GiB or more that's meant for the player. A pattern that matches nothing gets a warning.
 - `build` replaces whatever file CARD names, but CARD can't be inside FOLDER, or be a link that
   leads there. The report is printed after the card is saved.
+- Ctrl-C, SIGTERM or SIGHUP stops a command and removes the file that it was writing. A second
+  Ctrl-C, a kill or a power cut may leave that as a hidden file. Building that card again removes it.
 - Without `--size`, a card is as large as its layout needs. The packing is greedy, so a smaller
   layout may exist.
 - `extract` needs a new or empty folder. It stops at the first damaged file, and leaves those before it.

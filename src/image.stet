@@ -1,5 +1,6 @@
 // Writes the file that stands for the card.
 import io
+import tasks
 import ./account
 import ./card { Card }
 import ./heron
@@ -20,6 +21,8 @@ pub fn write(planned: Card, tree: io.Folder, path: Path) {
           add(filling(piece, heron.encode_label(planned.layout.size, tablet_tables)))
         some(:content(at)) => source.copy_to(tree, planned.merged.contents[at], add)
         none => for done in 0..piece.size by zeros.size {
+          // Reads notice Ctrl-C but writes don't, and there may be gigabytes of these.
+          if not tasks.yield_now() { fail io.error(path, :canceled) }
           add(zeros[..min(zeros.size, piece.size - done)])
         }
       }

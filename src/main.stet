@@ -4,7 +4,9 @@ import error
 import file_details
 import io
 import settings
+import sockets
 import system
+import tasks
 import ./card
 import ./device { Device }
 import ./image
@@ -99,9 +101,18 @@ fn run(command: Command) {
 
 fn main() -> u8 {
   command = cli.read<Command>("twocard") catch e { return cli.report(e) }
-  run(command) catch e {
-    return io.report(1, "twocard: {system.unquoted_line("{e}")}")
-  }
 
-  0
+  // A signal cancels the command, so that it can remove the file that it was writing. That may have
+  // to wait for a slow card, so there's no time limit, but a second Ctrl-C ends it at once.
+  (exit_code, received) = sockets.until_signal([:int, :term, :hup], forever, () => {
+    run(command) catch e {
+      if tasks.is_canceled() { return 1 }
+      return io.report(1, "twocard: {system.unquoted_line("{e}")}")
+    }
+
+    u8(0)
+  })
+
+  if received is some(signal) { Signals.exit_with_signal(signal) }
+  exit_code
 }

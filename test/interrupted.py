@@ -18,9 +18,12 @@ for number in [signal.SIGINT, signal.SIGTERM, signal.SIGHUP]:
     )
     while build.poll() is None and os.listdir("cards") == ["card"]:
         time.sleep(0.001)
-    build.send_signal(number)
+    (unfinished,) = set(os.listdir("cards")) - {"card"}
+    with open(f"cards/{unfinished}", "rb") as file:
+        build.send_signal(number)
+        assert build.wait() == -number
+        assert os.fstat(file.fileno()).st_size < 4 << 30, "it went on writing"
 
-    assert build.wait() == -number
     assert os.listdir("cards") == ["card"], os.listdir("cards")
     with open("cards/card") as file:
         assert file.read(100) == "the old card"
