@@ -20,3 +20,32 @@ test "a listing doesn't drop a name's invisible marks" {
   expect listing(card_of(["a.wav", "a\u{200f}.wav"]).tablet.volume).lines()
     == ["12288  1  a.wav", `12288  1  a\u{200f}.wav`]
 }
+
+table Spelling | text: Str {
+  letter       | "é"
+  stray_byte   | "\u{10fee9}"
+  other_byte   | "\u{10fee8}"
+  replacement  | "\u{fffd}"
+  line_break   | "\n"
+  mark         | "\u{200f}"
+  like_escape  | `\x{e9}`
+  backslash    | `\`
+}
+
+type Output = renames | map | listing
+
+test "different names are never printed alike, or with anything that could upset a terminal" (
+  spellings: List<List<Spelling>>,
+  output: Output,
+) {
+  paths = Set.of(spellings.map(parts => "a b{parts.map(part => part.text).join("")}.wav")).keys()
+  cards = paths.map(path => card_of([path]))
+  printed: List<Text> = cards.map(planned => match output {
+    :renames => renames(planned, :player).cut_text(" -> ").0
+    :map => map(planned, account.pieces(planned.layout))
+    :listing => listing(planned.tablet.volume)
+  })
+
+  expect Set.of(printed).size == paths.size
+  expect printed.all(text => text.chars.all(c => c == '\n' or not c.is_unsafe_to_print()))
+}
