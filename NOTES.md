@@ -26,6 +26,8 @@
   Characters that the tablet can't have become `_`.
 - When two entries want one name, one that needs no change wins, then one that only needs upper
   case, then the one from the shallower folder, and then the first by path. The other gets a tag.
+- The report and `list` print a byte that isn't UTF-8 as `\x{e9}`, a control character or a direction
+  mark as `\u{200f}`, and a backslash as `\\`, so that different names never print the same.
 - A folder that would hold nothing for a device is left off that device. Hidden files are included.
 - A link, a pipe or a device in the tree stops the build, as does a file that changes while it's read.
 - A file that matches both `--player-only` and `--tablet-only` stops the build, and so does one of

@@ -1,5 +1,4 @@
 // The text that the commands print.
-import printf
 import unicode
 import ./account { Piece, Use }
 import ./card { Card }
@@ -44,7 +43,7 @@ fn renames(card: Card, device: Device) -> Text {
     if reasons.is_empty() { continue }
     slash = if entry.content is none { "/" } else { "" }
     line = "  {entry.source}{slash} -> {paths[at]}{slash} ({reasons.join(", ")})"
-    lines.push(printf.replace_control_chars(line) + "\n")
+    lines.push("{printable(line)}\n")
   }
 
   lines.sort()
@@ -79,7 +78,7 @@ fn map(card: Card, pieces: [Piece]) -> Text {
   var rows: List<List<Text>> = [["Offset", "Bytes", "Use"]]
   for piece in pieces {
     var use: Text = piece.use.label
-    if piece.holds is some(:content(at)) { use.add(": {card.merged.contents[at].path}") }
+    if piece.holds is some(:content(at)) { use.add(": {printable(card.merged.contents[at].path)}") }
     rows.push([piece.start.with_commas(), piece.size.with_commas(), use])
   }
 
@@ -91,9 +90,27 @@ pub fn listing(volume: Volume) -> Text {
   paths = volume.paths()
   var rows = List<List<Text>>()
   for at, record in volume.records {
-    if record.file is some(file) { rows.push(["{file.start}", "{file.size}", paths[at]]) }
+    if record.file is some(file) {
+      rows.push(["{file.start}", "{file.size}", printable(paths[at])])
+    }
   }
 
   rows.sort_by(row => row[2][..])
   unicode.format_table(rows, [:right, :right])
+}
+
+// Escapes what a terminal can't show, in a way that keeps different names different.
+fn printable(text: Str) -> Text {
+  var shown = ""
+  for c in text.chars {
+    match c {
+      '\\' => shown.add(`\\`)
+      // These stand for the bytes of a source name that aren't UTF-8.
+      '\u{10fe00}'..='\u{10feff}' => shown.add("\\x\{{(Int(c) - 0x10fe00).hex(2)}}")
+      _ if c.is_unsafe_to_print() => shown.add("\\u\{{Int(c).hex(1)}}")
+      else => shown.push_char(c)
+    }
+  }
+
+  shown
 }

@@ -11,8 +11,8 @@ test "the list of renames tells apart names that aren't UTF-8" {
   owl = system.decode_file_name([0xd1, 0xee, 0xe2, 0xe0])
   rook = system.decode_file_name([0xc3, 0xf0, 0xe0, 0xf7])
   expect renames(card_of(["{owl}.wav", "{rook}.wav"]), :player).lines()[1..] == [
-    `  \x{c3}\x{f0}\x{e0}\x{f7}.wav -> ~5LR.WAV (name doesn't fit)`,
-    `  \x{d1}\x{ee}\x{e2}\x{e0}.wav -> ~36J.WAV (name doesn't fit)`,
+    `  \x{c3}\x{f0}\x{e0}\x{f7}.wav -> ~36J.WAV (name doesn't fit)`,
+    `  \x{d1}\x{ee}\x{e2}\x{e0}.wav -> ~5LR.WAV (name doesn't fit)`,
   ]
 }
 

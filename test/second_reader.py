@@ -11,6 +11,7 @@ import zlib
 CLUSTER, BLOCK = 3072, 4096
 FOLDERS = [b"Owls", b"owls", b"Reed Warblers", "Mésanges".encode(), b"St. Kilda", b"beeps"]
 STEMS = [b"song", b"SONG", b"Common Cuckoo", b"a\nb", b"caf\xe9", b"a\\b", b".hidden", b"x" * 200]
+STEMS += [b"caf\xe8", rb"caf\x{e9}", "song\u200f".encode()]
 LONG_RECORDING = random.Random(0).randbytes(2_200_000)  # It's read in several chunks.
 
 
@@ -120,11 +121,22 @@ def make_tree(top, rng):
     ]
 
 
+def unescaped(printed):
+    def meaning(escape):
+        kind, digits = escape.groups()
+        if kind is None:
+            return b"\\"
+        return bytes([int(digits, 16)]) if kind == b"x" else chr(int(digits, 16)).encode()
+
+    return re.sub(rb"\\(?:\\|([xu])\{(\w+)\})", meaning, printed.encode())
+
+
 def paths_by_report(report, device, sources):
     """Returns each file's path on the card, going by the report's list of renamed entries alone."""
     section = rf"^Renamed for the {device} .*: (\d+)\n((?:  .*\n)*)"
     count, lines = re.search(section, report, re.M).groups()
-    renamed = dict(re.findall(r"^  (.*?)/? -> (.*?)/? \(.*\)$", lines, re.M))
+    pairs = re.findall(r"^  (.*?)/? -> (.*?)/? \(.*\)$", lines, re.M)
+    renamed = {unescaped(source): unescaped(path) for source, path in pairs}
     assert len(renamed) == int(count) == lines.count("\n")
     unused = set(renamed)
 
@@ -132,11 +144,11 @@ def paths_by_report(report, device, sources):
         if not source:
             return ()
         unchanged = on_card(source[:-1]) + source[-1:]
-        shown = b"/".join(source).decode(errors="replace").replace("\n", "\ufffd")
-        if shown not in renamed:
+        joined = b"/".join(source)
+        if joined not in renamed:
             return unchanged
-        unused.discard(shown)
-        path = tuple(renamed[shown].encode().split(b"/"))
+        unused.discard(joined)
+        path = tuple(renamed[joined].split(b"/"))
         assert path != unchanged, "an entry is listed, but wasn't renamed"
         return path
 
