@@ -50,3 +50,11 @@ test ! -e guide/new_card
 ln -s linked_card outside
 "$PROGRAM" build guide outside > report_again
 cmp card linked_card
+
+# Output that can't be written is a failure like any other.
+for command in "build guide card" "list card --as player" "check card"; do
+  status=0
+  "$PROGRAM" $command > /dev/full 2> error || status=$?
+  test "$status" = 1
+  grep -q "the disk is full" error
+done
