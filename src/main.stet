@@ -94,7 +94,7 @@ fn run(command: Command) {
       reader.extract(io.open(card_file.path()), options.device, folder.path())
     :check(card_file) => {
       reader.check(io.open(card_file.path()))
-      Console.print("The card is sound.")
+      io.write_stdout("The card is sound.\n")
     }
   }
 }
