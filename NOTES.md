@@ -6,8 +6,22 @@
 - **What happens to a folder that's too deep?** It's lifted to the deepest level that the format
   has, and keeps its own files. It isn't refused, and it isn't merged into its parent.
 - **Does "the same on every build" cover a tree that has changed?** The builder keeps no history. A
-  short name depends on the entry's own path, so adding files leaves it alone, unless a new entry in
-  the same folder wants the very same name.
+  short name depends on the entry's own path, so it only changes when two entries of a folder want
+  one name, and the loser may displace a third. An old name can then play another recording: adding
+  `Song 220 Thrush.wav` beside `Song 350 Thrush.wav` and `Song 600 Thrush.wav` gives 350's name to
+  220, and 600's to 350. To prevent that, `build` would have to read the old card.
+- **Do the devices write to the card?** Both formats call the same unused space free, and neither
+  updates the other's map, so if both add files, one can write over the other's. `check` also
+  expects the maps that `build` wrote. Giving all free space to one device would make adding safe.
+- **Should the player's files have checksums?** WREN has none, so `check` calls a card sound when a
+  file that only the player sees is damaged, and `extract --as player` copies any damaged file
+  without a word. Adding them changes the format.
+- **How many entries may a card have?** There's no limit, and a reader holds the tables whole. So a
+  header or a label that's forged along with its checksum can claim gigabytes of tables, and run the
+  reader out of memory, against rule 7. A limit would stop that, but would refuse larger trees.
+- **Must a tree that could fit always be built?** The packing is greedy, and can waste about 10 KiB
+  for each shared file. Two tiny shared files and 20 KiB for the tablet are refused at `--size 48K`,
+  though a layout exists. A search would find more of those, and take longer.
 
 ## Rules that must always hold
 1. Each device sees every file that's meant for it, with the same bytes, and no other file.
@@ -36,9 +50,6 @@
   leads there. The report is printed after the card is saved.
 - Ctrl-C, SIGTERM or SIGHUP stops a command and removes the file that it was writing. A second
   Ctrl-C, a kill or a power cut may leave that as a hidden file. Building that card again removes it.
-- Without `--size`, a card is as large as its layout needs. The packing is greedy, so a smaller
-  layout may exist.
+- Without `--size`, a card is as large as its layout needs.
 - `extract` needs a new or empty folder. It stops at the first damaged file, and leaves those before it.
   On a disk that ignores case, it also stops at a file or a folder whose name is taken there.
-- The player's format has no checksums for files, so damage to a file that only the player sees
-  goes unnoticed, and `extract --as player` doesn't notice damage to any file.

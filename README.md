@@ -52,8 +52,8 @@ The whole card               65,536  100.0%
 12288  10  EUROPE/TAWNY/NICA~DLA.WAV
 ```
 Every file goes to both devices, unless `--player-only` or `--tablet-only` names it or a folder above
-it. Those take patterns as in a .gitignore file, and can be repeated. The exit code is 1 for a
-failure, and 2 for a wrong command line.
+it. Those take patterns as in a .gitignore file, but without `!`, and can be repeated. Case matters,
+so `*.jpg` doesn't name `MAP.JPG`. The exit code is 1 for a failure, and 2 for a wrong command line.
 
 Files are streamed. On four cores, a guide of 10,000 recordings and 4 GB took 5 seconds and 19 MB of
 memory, where copying the finished card took 4 seconds.
@@ -89,6 +89,7 @@ hashes, and files with the same size and hashes are taken to have the same bytes
 - `check`'s comparison of the two formats only passes if every file is in units that its device owns
   and that the other reserves.
 - `build` changes the disk by one all-or-nothing save at most, and prints its report only after it.
+- `extract` makes no call that replaces a file, and removes nothing but its own unfinished one.
 
 ## Where the proofs stop
 - They don't reach the files' bytes. Listing and hashing the tree, writing the pieces in turn, and
@@ -110,8 +111,10 @@ content's size and CRC-32C, as it's copied, are those that it had when it was ha
 - That the same tree gives the very same card, and that the player's names don't depend on the
   files' bytes or on the tablet's own files.
 - That a tree which fits is built, and that a refusal names a size that works.
-- The report's text and totals, that padding for alignment isn't called free, and that the list of
-  renamed entries leads to every file.
-- That a kill, a power cut, a failing disk or a second build leaves one whole card.
-- That `check` passes what `build` writes, and notices overlaps and damage, and that forged tables
-  don't crash `list`, `extract` or `check`.
+- The report's text and totals, that padding for alignment isn't called free, that the list of
+  renamed entries leads to every file, and that different names never print the same.
+- That a kill, a power cut, a failing disk or a second build leaves one whole card, and that Ctrl-C
+  leaves no part of a file.
+- That `extract` gives every file or else fails, even on a disk that ignores case.
+- That `check` passes what `build` writes, and notices overlaps and damage, and that a small card's
+  forged tables don't crash `list`, `extract` or `check`.
