@@ -7,6 +7,9 @@ pub table Device | format_name: Str | unit_size: Int | max_depth: Int {
   tablet         | "HERON"          | 4096           | 8
 }
 
+// How many files and folders each device may have, not counting the root.
+pub const max_entries = 250_000
+
 pub fn Device.other(self) -> Device {
   if self is :player { :tablet } else { :player }
 }

@@ -16,6 +16,10 @@ import ./report
 import ./selection { Pattern, Selection }
 import ./source
 
+// No card can make a command ask for more than this at once. The largest tables that a card can
+// need are the player's on 2 TiB, which are 184 MB.
+claim before io.File.read_exact(_, _, size) { size <= 185_000_000 }
+
 // Builds a card that an old field player and a modern tablet can both read.
 type Command =
   // put a folder tree on a new card

@@ -1,5 +1,5 @@
 // What one format's tables say, whichever bytes they're written in.
-import ./device { Device }
+import ./device { Device, max_entries }
 import ./layout { CardSize, Offset }
 import ./names
 import ./unit_map { UnitMap }
@@ -31,6 +31,9 @@ pub type Volume {
   pub readonly records: List<Record>,
 }
   claim is_sound(@device, @card_size, @map, @records)
+
+  // What's written and what's read are both within the limit.
+  claim @records.size - 1 <= max_entries
 
   // No two entries of a folder have the same name.
   claim every j in 0..@records.size {
