@@ -44,6 +44,8 @@
   mark as `\u{200f}`, and a backslash as `\\`, so that different names never print the same.
 - A folder that would hold nothing for a device is left off that device. Hidden files are included.
 - A link, a pipe or a device in the tree stops the build, as does a file that changes while it's read.
+- A device's entries are counted as they'd be on the card, after folders are lifted or left off. A
+  tree with too many is refused for that, whatever `--size` is, and the player is named first.
 - A file that matches both `--player-only` and `--tablet-only` stops the build, and so does one of
   4 GiB or more that's meant for the player. A pattern that matches nothing gets a warning.
 - `build` replaces whatever file CARD names, but CARD can't be inside FOLDER, or be a link that

@@ -2,7 +2,7 @@
 part proofs/card
 
 import ./contents { Fingerprint, Merged, Scanned }
-import ./device { Device }
+import ./device { Device, max_entries }
 import ./directory { Entry }
 import ./heron
 import ./layout { CardSize, Item, Layout, Offset }
@@ -89,13 +89,20 @@ pub spec fn points_to(
     })
 }
 
-pub type Refusal = file_too_large(Text) | tree_too_large | card_too_small(Offset)
+pub type Refusal =
+  | file_too_large(Text)
+  | too_many_entries(Device, count: Size)
+  | tree_too_large
+  | card_too_small(Offset)
 
 Refusal is Shown {
   fn text(self) -> Text {
     match self {
       :file_too_large(path) =>
         "{path}: the player's files have to be under 4 GiB (use --tablet-only)"
+      :too_many_entries(device, count) =>
+        "the {device} would have {count.with_commas()} entries (files and folders), "
+          + "and the limit is {max_entries.with_commas()}"
       :tree_too_large => "the files don't fit on the largest card, which is 2 TiB"
       :card_too_small(size) => "the files don't fit on a card of that size (--size {size} would do)"
     }
@@ -142,6 +149,10 @@ pub fn plan(take files: List<Scanned>, size: CardSize?) -> Card fails Refusal us
   claim fails :file_too_large(_)
     == (old files).any(file => file.audience.includes(:player) and file.fingerprint.size >= 1 << 32)
   claim if fails :card_too_small(needed) { size is some(wanted) and needed > wanted }
+  claim if fails :too_many_entries(device, count) {
+    count == directory.plan(device, contents.merge(by_path(old files)).files).size - 1
+      and count > 250_000
+  }
 
   for file in files {
     if file.audience.includes(:player) and file.fingerprint.size > volume.max_player_file_size {
@@ -153,6 +164,10 @@ pub fn plan(take files: List<Scanned>, size: CardSize?) -> Card fails Refusal us
   merged = contents.merge(in_order)
   player = directory.plan(:player, merged.files)
   tablet = directory.plan(:tablet, merged.files)
+
+  // The root doesn't count.
+  if player.size - 1 > max_entries { fail :too_many_entries(:player, player.size - 1) }
+  if tablet.size - 1 > max_entries { fail :too_many_entries(:tablet, tablet.size - 1) }
 
   tablet_records = tablet.sum(entry => heron.record_size(entry.name, entry.content is not none))
   items = items_of(merged.contents)

@@ -1,0 +1,45 @@
+#!/bin/sh
+# Builds a tree that gives each device just 250,000 entries, and then trees with more.
+set -e
+
+# These are 249,999 entries. Each device also gets one file of its own.
+python3 - <<'END'
+import os
+for folder in range(499):
+    os.makedirs(f"guide/{folder}")
+    for file in range(500):
+        open(f"guide/{folder}/{file}", "w").close()
+END
+echo beep > guide/1.MP3
+echo picture > guide/1.JPG
+
+build() { "$PROGRAM" build guide card --player-only '*.MP3' --tablet-only '*.JPG' "$@"; }
+
+build > report
+"$PROGRAM" check card
+for device in player tablet; do
+  test "$("$PROGRAM" list card --as $device | wc -l)" = 249501
+done
+cp card before
+
+refused() {
+  message="the $1 would have $2 entries (files and folders), and the limit is 250,000"
+  shift 2
+  status=0
+  build "$@" > report 2> error || status=$?
+  test "$status" = 1
+  test "$(cat error)" = "twocard: $message"
+  test ! -s report
+  cmp card before
+}
+
+touch guide/2.MP3
+refused player 250,001
+
+# No size would do, so none is suggested.
+mv guide/2.MP3 guide/2.JPG
+refused tablet 250,001 --size 64K
+
+# The player is named even if the tablet is further over.
+touch guide/2.MP3 guide/3.JPG
+refused player 250,001
