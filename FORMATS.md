@@ -6,6 +6,7 @@
 | Tables | from the card's first byte | in the card's last blocks |
 | Names | 8.3, of `A-Z 0-9 _ - ~` | 1 to 128 bytes of UTF-8 |
 | Levels of folders | 2 | 8 |
+| Entries | 250,000 | 250,000 |
 | Largest file | a byte under 4 GiB | the card |
 | Numbers | little-endian | big-endian |
 | Checksums | CRC-32 of the tables | CRC-32C of the tables and of each file |
@@ -16,6 +17,10 @@ and has no units. No other file starts there. Padding and free space are zeros.
 
 In both formats the first record is the root folder, whose name is empty. The rest are sorted by the
 number of their folder's record, and then by the bytes of their names.
+
+An entry is a file, or a folder other than the root, so there are at most 250,001 records. HERON's
+take at most 37,500,006 bytes. A reader refuses a header or a label that says there's more, before
+it reads the tables.
 
 ## The map
 Each format has two bitmaps, one after the other. Each has a bit for every unit, starting from the

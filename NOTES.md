@@ -16,9 +16,6 @@
 - **Should the player's files have checksums?** WREN has none, so `check` calls a card sound when a
   file that only the player sees is damaged, and `extract --as player` copies any damaged file
   without a word. Adding them changes the format.
-- **How many entries may a card have?** There's no limit, and a reader holds the tables whole. So a
-  header or a label that's forged along with its checksum can claim gigabytes of tables, and run the
-  reader out of memory, against rule 7. A limit would stop that, but would refuse larger trees.
 - **Must a tree that could fit always be built?** The packing is greedy, and can waste about 10 KiB
   for each shared file. Two tiny shared files and 20 KiB for the tablet are refused at `--size 48K`,
   though a layout exists. A search would find more of those, and take longer.
@@ -30,7 +27,10 @@
 4. Neither device regards a block of the other's as free.
 5. No two entries of a folder have the same name, and the same tree always gets the same names.
 6. The report accounts for every byte of the card.
-7. A build that fails never leaves half a card, and a damaged card never crashes a reader.
+7. A build that fails never leaves half a card.
+8. No card, however damaged or forged, crashes a reader. Under `ulimit -v 4000000`, none runs `list`,
+   `extract` or `check` out of memory.
+9. Every card that `build` writes can be read as both devices.
 
 ## Other rules
 - A name that fits the player once it's in upper case is kept that way. Any other becomes up to four

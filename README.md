@@ -55,6 +55,10 @@ Every file goes to both devices, unless `--player-only` or `--tablet-only` names
 it. Those take patterns as in a .gitignore file, but without `!`, and can be repeated. Case matters,
 so `*.jpg` doesn't name `MAP.JPG`. The exit code is 1 for a failure, and 2 for a wrong command line.
 
+Each device may have 250,000 entries, counting its files and folders but not the root. `build`
+refuses a tree with more. `list`, `extract` and `check` refuse tables with more, even on a card from
+an earlier version.
+
 Files are streamed. On four cores, a guide of 10,000 recordings and 4 GB took 5 seconds and 19 MB of
 memory, where copying the finished card took 4 seconds.
 

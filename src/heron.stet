@@ -3,8 +3,9 @@ part proofs/heron
 
 import crc
 import cursor { Cursor }
-import ./device { Device }
+import ./device { Device, max_entries }
 import ./layout { CardSize, Offset, label_size }
+import ./names
 import ./unit_map
 import ./volume { Damage, File, Record, Volume }
 
@@ -12,6 +13,10 @@ const magic = "HERONFS1"
 const block_size = Device.tablet.unit_size
 const folder_kind = 0
 const file_kind = 1
+
+// The root's record, and as many files as there can be, each with the longest name.
+const max_records_size =
+  record_size("", false) + max_entries * (record_size("", true) + names.tablet_name_size)
 
 pub fn record_size(name: Str, is_file: Bool) -> Int {
   6 + name.size + if is_file { 16 } else { 0 }
@@ -32,6 +37,10 @@ pub fn encode(volume: Volume) -> List<u8> {
   claim result == tables_bytes(volume) and result.size == size_of(volume)
   claim every record in volume.records { is_writable(record) }
 
+  // The reader accepts the size of any tables that are written.
+  claim result.size <= tables_size(volume.card_size, max_records_size)
+
+  proof records_fit(volume)
   var tables = volume.map.encode()
   for record in volume.records { put_record(edit tables, record) }
 
@@ -86,6 +95,7 @@ data Label { tables_start: Offset, tables_size: Offset, tables_checksum: u32 }
 fn decode_label(bytes: [u8], card_size: CardSize) -> Label fails Damage {
   claim every written: Label {
     if is_label(bytes, card_size, written.tables_size, written.tables_checksum)
+        and written.tables_size <= tables_size(card_size, max_records_size)
         and written.tables_start == tables_start(card_size, written.tables_size) {
       succeeds and result == written
     }
@@ -101,6 +111,7 @@ fn decode_label(bytes: [u8], card_size: CardSize) -> Label fails Damage {
   start = Int(bytes.load_be32(12)) * block_size
   size = Offset.of(bytes.load_be64(16)) else fail :bad_tables
   if start != tables_start(card_size, size) { fail :bad_tables }
+  if size > tables_size(card_size, max_records_size) { fail :too_large }
   Label { tables_start: start, tables_size: size, tables_checksum: bytes.load_be32(24) }
 }
 
@@ -123,20 +134,20 @@ fn decode_tables(label: Label, bytes: [u8], card_size: CardSize) -> Volume fails
 
 fn decode_records(edit input: Cursor) -> List<Record> {
   claim every written: List<Record> {
-    if old input.rest == written.flat_map(record_bytes) and written.all(is_readable) {
-      succeeds and result == written
-    }
+    if are_next(written, old input.rest) { succeeds and result == written }
   }
 
   var records = List<Record>()
   while not input.is_at_end() {
     invariant every written: List<Record> {
-      if old input.rest == written.flat_map(record_bytes) and written.all(is_readable) {
+      if are_next(written, old input.rest) {
         records.is_prefix_of(written)
           and input.rest == written[records.size..].flat_map(record_bytes)
       }
     }
 
+    // Tables of a legal size can still hold millions of short records.
+    if records.size > max_entries { fail Damage.too_large }
     records.push(decode_record(edit input))
   }
 

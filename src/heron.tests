@@ -58,3 +58,28 @@ test "a forged label that puts the tables elsewhere is refused" {
   card.store_be32(label + 28, crc.crc32c(0, card[label..label + 28]))
   expect read_card(card) fails Damage.bad_tables
 }
+
+// Returns a label for tables of this size, on a card of 8 GiB.
+fn label_for(size: Size) -> List<u8> {
+  var label = encode_label(8 << 30, [])
+  label.store_be32(12, u32(tables_start(8 << 30, size) / block_size))
+  label.store_be64(16, u64(size))
+  label.store_be32(28, crc.crc32c(0, label[..28]))
+  label
+}
+
+test "a label is refused if its tables are larger than 250,000 entries could make them" {
+  // That's the map, the root's record, and files with names of 128 bytes.
+  largest = 524_288 + 6 + 250_000 * 150
+  expect decode_label(label_for(largest), 8 << 30).tables_size == largest
+  expect decode_label(label_for(each(largest + 1, 8_589_926_400)), 8 << 30) fails Damage.too_large
+}
+
+test "decoding stops at the entry that's one too many" {
+  // Six zeros are a folder's record, and the first is the root's.
+  zeros = List.filled(6 * 300_000, u8(0))
+  var within = cursor.new(zeros[..6 * 250_001]), over = cursor.new(zeros)
+  expect decode_records(edit within).size == 250_001
+  expect decode_records(edit over) fails Damage.too_large
+  expect over.remaining() == 6 * 49_999
+}

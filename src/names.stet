@@ -5,7 +5,7 @@ import ./device { Device }
 
 pub const player_stem_size = 8
 pub const player_extension_size = 3
-const tablet_name_size = 128
+pub const tablet_name_size = 128
 
 // A longer ending isn't worth keeping as an extension when a name is cut for the tablet.
 const tablet_extension_size = 16

@@ -18,6 +18,7 @@ pub table Damage | message: LogLine {
   wrong_size     | "its tables are for a card of another size"
   bad_checksum   | "its tables don't match their checksum"
   bad_tables     | "its tables are malformed"
+  too_large      | "its tables are over the limit of 250,000 entries"
   bad_tree       | "its folders don't form a sorted tree of a legal depth"
   bad_name       | "an entry has an illegal name"
   bad_file       | "a file is misaligned, or isn't on the card"
@@ -45,6 +46,7 @@ pub type Volume {
 // Whether these are tables that the device's format allows.
 pub spec fn is_sound(device: Device, card_size: CardSize, map: UnitMap, records: [Record]) -> Bool {
   map.fits(device, card_size)
+    and records.size - 1 <= max_entries
     and records.first() == Record { parent: 0, name: "", file: none }
     and every at in 1..records.size { is_sound_at(device, card_size, records, at) }
 }
@@ -96,6 +98,7 @@ pub fn Volume.new(
   }
 
   if not map.fits(device, card_size) { fail :bad_tables }
+  if records.size - 1 > max_entries { fail :too_large }
   if records.first() != Record { parent: 0, name: "", file: none } { fail :bad_tree }
 
   var depths = List.filled(records.size, 0)

@@ -52,3 +52,16 @@ test "a volume holds only what its format can write" {
   wrong_map = unit_map.decode(List.filled(each(2, 3, 5, 6), u8(0)))
   expect Volume(:player, samples.card_size, wrong_map, samples.records()) fails Damage.bad_tables
 }
+
+test "there can be 250,000 entries besides the root, and no more" {
+  set_time_limit(120s)
+  device = each(Device.all)
+  records = List.filled_by(250_002, i => Record {
+    parent: 0,
+    name: if i == 0 { "" } else { i.zero_pad(6) },
+    file: none,
+  })
+
+  expect samples.volume_of(device, records[..250_001]).records.size == 250_001
+  expect samples.volume_of(device, records) fails Damage.too_large
+}

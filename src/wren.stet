@@ -3,7 +3,7 @@ part proofs/wren
 
 import crc
 import cursor { Cursor }
-import ./device { Device }
+import ./device { Device, max_entries }
 import ./layout { CardSize, Offset }
 import ./names
 import ./unit_map
@@ -118,6 +118,7 @@ fn decode_header(bytes: [u8], card_size: CardSize) -> Header fails Damage {
   claim every count: u32 {
     every checksum: u32 {
       if is_header(bytes, card_size, count, checksum)
+          and count <= max_entries + 1
           and tables_size(card_size, count) <= card_size {
         succeeds
           and result.body_size == tables_size(card_size, count) - header_size
@@ -131,8 +132,10 @@ fn decode_header(bytes: [u8], card_size: CardSize) -> Header fails Damage {
   if bytes.size != header_size or not bytes.starts_with(magic) { fail :not_found }
   if bytes.load_le32(20) != crc.crc32(0, bytes[..20]) { fail :bad_checksum }
   if bytes.load_le32(8) != unit_map.unit_count(:player, card_size) { fail :wrong_size }
-  size = tables_size(card_size, bytes.load_le32(12))
+  record_count = Int(bytes.load_le32(12))
+  size = tables_size(card_size, record_count)
   if size > card_size { fail :bad_tables }
+  if record_count - 1 > max_entries { fail :too_large }
   Header { body_size: size - header_size, body_checksum: bytes.load_le32(16) }
 }
 

@@ -57,3 +57,19 @@ test "forged records are refused if a dot is in a stem, or no folder lists them"
   orphaned[48 + 16] = 0
   expect read_tables(sealed(orphaned)) fails Damage.bad_tree
 }
+
+// The root has a record too.
+test "a header is refused if it counts more than 250,000 entries" {
+  card_size = 8 << 30
+  var header = copy encode(sample())[..header_size]
+  header.store_le32(8, u32(unit_map.unit_count(:player, card_size)))
+  count: u32 = each(250_001, 250_002, 409_044_504)
+  header.store_le32(12, count)
+  header.store_le32(20, crc.crc32(0, header[..20]))
+
+  if count == 250_001 {
+    expect decode_header(header, card_size).body_size == 699_052 + 5_000_020
+  } else {
+    expect decode_header(header, card_size) fails Damage.too_large
+  }
+}

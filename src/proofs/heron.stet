@@ -59,9 +59,26 @@ spec fn is_readable(record: Record) -> Bool {
   is_writable(record) and (record.file is not some(file) or file.start % block_size == 0)
 }
 
+spec fn are_next(records: [Record], rest: [u8]) -> Bool {
+  records.size - 1 <= max_entries
+    and records.all(is_readable)
+    and rest == records.flat_map(record_bytes)
+}
+
 spec fn is_written(volume: Volume, card_size: CardSize, bytes: [u8]) -> Bool {
   volume.device is :tablet
     and volume.card_size == card_size
     and bytes == tables_bytes(volume)
     and volume.records.all(is_writable)
+}
+
+// The root has no name, and no other record is larger than a file's with the longest name.
+proof fn records_fit(volume: Volume) {
+  require volume.device is :tablet
+  claim size_of(volume) <= tables_size(volume.card_size, max_records_size)
+
+  spec records = volume.records
+  prove every at in 1..records.size { records[at].name.size <= 128 }
+  prove records[1..].sum(record => record_size(record.name, record.file is not none))
+    <= 150 * (records.size - 1)
 }
