@@ -140,10 +140,22 @@ def longest_paths():
     return records
 
 
+def check_most_records():
+    # These tables are as large as is allowed, and each six zeros are a record.
+    write_largest_card(bytes(6 + 150 * MAX_ENTRIES))
+    assert run("list", "card", "--as", "tablet") == refusal("tablet")
+    assert run("extract", "card", "out", "--as", "tablet") == refusal("tablet")
+    assert run("check", "card") == refusal("tablet")
+
+
 def check_largest_card():
     write_largest_card(longest_paths())
+    assert run("check", "card") == (0, 1, "")
+    assert run("extract", "card", "out", "--as", "tablet") == (0, 0, "")
+    assert run("list", "card", "--as", "player") == (0, MAX_ENTRIES, "")
     assert run("list", "card", "--as", "tablet") == (0, MAX_ENTRIES - 8, "")
 
 
 check_forged_sizes()
+check_most_records()
 check_largest_card()
