@@ -92,8 +92,10 @@ fn build(folder: Path, card_path: Path, options: BuildOptions) {
 fn run(command: Command) {
   match command {
     :build(folder, card_file, options) => build(folder.path(), card_file.path(), options)
-    :list(card_file, options) =>
-      io.write_stdout(report.listing(reader.read_volume(io.open(card_file.path()), options.device)))
+    :list(card_file, options) => {
+      seen = reader.read_volume(io.open(card_file.path()), options.device)
+      report.listing(seen, text => io.write_stdout(text))
+    }
     :extract(card_file, folder, options) =>
       reader.extract(io.open(card_file.path()), options.device, folder.path())
     :check(card_file) => {

@@ -4,7 +4,7 @@ import ./account { Piece, Use }
 import ./card { Card }
 import ./device { Device }
 import ./directory { Entry }
-import ./volume { Volume }
+import ./volume { File, Volume }
 
 pub fn of_build(card: Card, with_map: Bool) -> Text {
   pieces = account.pieces(card.layout)
@@ -85,18 +85,58 @@ fn map(card: Card, pieces: [Piece]) -> Text {
   unicode.format_table(rows, [:right, :right])
 }
 
-// Lists each file's offset on the card, size and path.
-pub fn listing(volume: Volume) -> Text {
-  paths = volume.paths()
-  var rows = List<List<Text>>()
-  for at, record in volume.records {
-    if record.file is some(file) {
-      rows.push(["{file.start}", "{file.size}", printable(paths[at])])
+// Lists each file's offset on the card, size and path, in the order of the paths as they're
+// printed. That can be a gigabyte of text, so it's passed to `print` in pieces, and never held
+// whole.
+pub fn listing<E>(volume: Volume, print: fn(Str) fails E) fails E {
+  files = volume.records.filter_map(record => record.file)
+  start_width = "{files.map(file => file.start).max() else 0}".size
+  size_width = "{files.map(file => file.size).max() else 0}".size
+
+  var text = ""
+  each_file(sorted_folders(volume), 0, "", (file, path) => {
+    (start, size) = ("{file.start}", "{file.size}")
+    text.add("{start.pad_start(start_width)}  {size.pad_start(size_width)}  {path}\n")
+    if text.size >= piece_size {
+      print(text)
+      text.clear()
     }
+  })
+
+  print(text)
+}
+
+const piece_size = 1 << 16
+
+// `name` is as it's printed, with a slash after a folder's, and `at` is the position of its record.
+data Listed { name: Text, at: Size, file: File? }
+
+// Returns what each record holds. With their slashes, the names sort as the whole paths would.
+fn sorted_folders(volume: Volume) -> List<List<Listed>> {
+  var folders = List.filled(volume.records.size, List<Listed>())
+  for at in 1..volume.records.size {
+    record = volume.records[at]
+    slash = if record.file is none { "/" } else { "" }
+    folders[record.parent].push(Listed {
+      name: printable(record.name) + slash,
+      at,
+      file: record.file,
+    })
   }
 
-  rows.sort_by(row => row[2][..])
-  unicode.format_table(rows, [:right, :right])
+  for edit entries in folders { entries.sort_by(entry => entry.name[..]) }
+  folders
+}
+
+// Visits each file below the folder that's at this position and path.
+fn each_file<E>(folders: [List<Listed>], at: Size, path: Str, visit: fn(File, Str) fails E)
+    fails E {
+  for entry in folders[at] {
+    match entry.file {
+      some(file) => visit(file, "{path}{entry.name}")
+      none => each_file(folders, entry.at, "{path}{entry.name}", visit)
+    }
+  }
 }
 
 // Escapes what a terminal can't show, in a way that keeps different names different.

@@ -6,6 +6,12 @@ fn card_of(paths: [Text]) -> Card {
   card.plan(paths.map(path => Scanned { path, audience: :both, fingerprint }), none)
 }
 
+fn listed(volume: Volume) -> Text {
+  var whole = ""
+  listing(volume, text => whole.add(text))
+  whole
+}
+
 test "the list of renames tells apart names that aren't UTF-8" {
   // These are Сова and Грач, as an old Russian Windows spells them.
   owl = system.decode_file_name([0xd1, 0xee, 0xe2, 0xe0])
@@ -17,7 +23,7 @@ test "the list of renames tells apart names that aren't UTF-8" {
 }
 
 test "a listing doesn't drop a name's invisible marks" {
-  expect listing(card_of(["a.wav", "a\u{200f}.wav"]).tablet.volume).lines()
+  expect listed(card_of(["a.wav", "a\u{200f}.wav"]).tablet.volume).lines()
     == ["12288  1  a.wav", `12288  1  a\u{200f}.wav`]
 }
 
@@ -43,9 +49,55 @@ test "different names are never printed alike, or with anything that could upset
   printed: List<Text> = cards.map(planned => match output {
     :renames => renames(planned, :player).cut_text(" -> ").0
     :map => map(planned, account.pieces(planned.layout))
-    :listing => listing(planned.tablet.volume)
+    :listing => listed(planned.tablet.volume)
   })
 
   expect Set.of(printed).size == paths.size
   expect printed.all(text => text.chars.all(c => c == '\n' or not c.is_unsafe_to_print()))
+}
+
+// The plain way, which holds every path.
+fn listed_as_one_table(volume: Volume) -> Text {
+  var rows = List<List<Text>>()
+  for at, path in volume.paths() {
+    file = volume.records[at].file else continue
+    rows.push(["{file.start}", "{file.size}", printable(path)])
+  }
+
+  unicode.format_table(rows.sorted_by(row => row[2][..]), [:right, :right])
+}
+
+// These sort on either side of a slash, and of an escape's backslash.
+table Part | text: Str {
+  folder   | "a/a"
+  space    | " "
+  dot      | "."
+  digit    | "0"
+  letter   | "a"
+  accent   | "é"
+  mark     | "\u{200f}"
+}
+
+test "a listing is one table, in the order of the printed paths" (
+  wanted: List<(List<Part>, u16)>,
+  device: Device,
+) {
+  sizes = Map.of(wanted, ((parts, size)) => ("a{parts.map(part => part.text).join("")}", size))
+  files = sizes
+    .filter((path, _) => not sizes.any((other, _) => other.starts_with("{path}/")))
+    .map((path, size) => Scanned {
+      path,
+      audience: :both,
+      fingerprint: Fingerprint { size, digest: [0; 32], checksum: 0 },
+    })
+
+  planned = card.plan(files, none)
+  expect listed(planned.view(device).volume) == listed_as_one_table(planned.view(device).volume)
+}
+
+test "a long listing comes in pieces, which add up to the whole" {
+  volume = card_of(List.filled_by(3000, i => "Region {i % 7}/dawn song {i}.wav")).tablet.volume
+  var pieces = List<Text>()
+  listing(volume, text => pieces.push(text))
+  expect pieces.size == 2 and pieces.join("") == listed_as_one_table(volume)
 }
