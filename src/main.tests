@@ -331,6 +331,23 @@ test "check notices a damaged recording" with scenarios {
   })
 }
 
+test "check doesn't call a card sound when it couldn't check a file" with scenarios {
+  with_tool(() => {
+    write_file("g/INTRO.MP3", "welcome\n")
+    write_file("g/Owls/hoot.wav", "twit twoo\n")
+    expect run_command("build g card --player-only *.MP3").exit_code == 0
+    var bytes = card_bytes()
+    bytes[3072] = each('w', 'W')
+    write_file("card", bytes)
+    expect run_command("check card")
+      == CommandResult { stdout: "Not checked: INTRO.MP3\nThe rest of the card is sound.\n" }
+
+    // This gives what the player would play.
+    expect run_command("extract card out --as player") == CommandResult {}
+    expect card_bytes("out/INTRO.MP3") == bytes[3072..3080]
+  })
+}
+
 test "check notices tables that come from two different builds" with scenarios {
   with_tool(() => {
     expect run_command("build in a --size 64K").exit_code == 0
