@@ -348,6 +348,49 @@ test "check doesn't call a card sound when it couldn't check a file" with scenar
   })
 }
 
+// Returns the offset, size and path of each file that `list` prints.
+fn listed_files(device: Device) -> List<(Int, Int, Text)> {
+  run_command("list card --as {device}").stdout.lines().map(line => {
+    [start, size, path] = line.words().list() else panic("can't read {line}")
+    (start.to_int() else panic("no offset"), size.to_int() else panic("no size"), copy path)
+  })
+}
+
+// The recordings are few, so that files often share one. The first is empty.
+type Recording = Int where 0 <= it <= 3
+
+test "whichever file is damaged, check fails or names it, and it names no other" (
+  wanted: List<(Audience, Recording)>,
+) with scenarios {
+  set_time_limit(120s)
+  with_tool(() => {
+    write_file("tree/EMPTY", "")
+    for i, (audience, recording) in wanted {
+      write_file("tree/{i % 3}/{audience}/{i}.wav", "hoot".repeat(recording))
+    }
+
+    expect run_command("build tree card --player-only player --tablet-only tablet").exit_code == 0
+    (built, intact) = (card_bytes(), run_command("check card"))
+
+    var unnoticed = List<Text>()
+    for (start, size, path) in listed_files(:player) + listed_files(:tablet) {
+      if size == 0 { continue }
+      var bytes = copy built
+      bytes[start + size - 1] ^= 1
+      write_file("card", bytes)
+      damaged = run_command("check card")
+      if damaged == intact {
+        unnoticed.push("Not checked: {path}\n")
+      } else {
+        expect damaged.exit_code == 1 and damaged.stdout.is_empty()
+      }
+    }
+
+    verdict = if unnoticed.is_empty() { "The card" } else { "The rest of the card" }
+    expect intact == CommandResult { stdout: "{unnoticed.join("")}{verdict} is sound.\n" }
+  })
+}
+
 test "check notices tables that come from two different builds" with scenarios {
   with_tool(() => {
     expect run_command("build in a --size 64K").exit_code == 0
