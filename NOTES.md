@@ -13,9 +13,6 @@
 - **Do the devices write to the card?** Both formats call the same unused space free, and neither
   updates the other's map, so if both add files, one can write over the other's. `check` also
   expects the maps that `build` wrote. Giving all free space to one device would make adding safe.
-- **Should the player's files have checksums?** WREN has none, so `check` calls a card sound when a
-  file that only the player sees is damaged, and `extract --as player` copies any damaged file
-  without a word. Adding them changes the format.
 - **Must a tree that could fit always be built?** The packing is greedy, and can waste about 10 KiB
   for each shared file. Two tiny shared files and 20 KiB for the tablet are refused at `--size 48K`,
   though a layout exists. A search would find more of those, and take longer.
@@ -31,6 +28,8 @@
 8. No card, however damaged or forged, crashes a reader. Under `ulimit -v 4000000`, none runs `list`,
    `extract` or `check` out of memory.
 9. Every card that `build` writes can be read as both devices.
+10. When `check` passes, each file of either device is empty, matched a checksum, or is named as not
+    checked.
 
 ## Other rules
 - A name that fits the player once it's in upper case is kept that way. Any other becomes up to four
@@ -53,5 +52,5 @@
 - Ctrl-C, SIGTERM or SIGHUP stops a command and removes the file that it was writing. A second
   Ctrl-C, a kill or a power cut may leave that as a hidden file. Building that card again removes it.
 - Without `--size`, a card is as large as its layout needs.
-- `extract` needs a new or empty folder. It stops at the first damaged file, and leaves those before it.
-  On a disk that ignores case, it also stops at a file or a folder whose name is taken there.
+- `extract` needs a new or empty folder. As the tablet, it stops at the first damaged file, and leaves
+  those before it. On a disk that ignores case, it stops at a file or a folder whose name is taken.

@@ -55,6 +55,17 @@ Every file goes to both devices, unless `--player-only` or `--tablet-only` names
 it. Those take patterns as in a .gitignore file, but without `!`, and can be repeated. Case matters,
 so `*.jpg` doesn't name `MAP.JPG`. The exit code is 1 for a failure, and 2 for a wrong command line.
 
+`check` tests both formats' tables, and the tablet's files against their checksums. WREN has no
+checksums for files, so a player's file only counts as checked if it's empty, or if a tablet's file
+has the same offset and size. If all were checked, it prints `The card is sound.` Otherwise it names
+the others as `list --as player` does, and still exits with 0:
+```text
+Not checked: INTRO.MP3
+The rest of the card is sound.
+```
+A `check` that fails prints only its error. `extract --as player` checks no file's bytes. It gives
+what the player would play, damaged or not.
+
 Each device may have 250,000 entries, counting its files and folders but not the root. `build`
 refuses a tree with more. `list`, `extract` and `check` refuse tables with more, even on a card from
 an earlier version.

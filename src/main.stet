@@ -28,7 +28,7 @@ type Command =
   | list(card: cli.File, ReadOptions)
   // copy what a device sees into a new folder
   | extract(card: cli.File, folder: cli.File, ReadOptions)
-  // check both formats' tables, and the tablet's checksums
+  // check both formats' tables and the tablet's checksums, and name the files that have none
   | check(card: cli.File)
 
 data BuildOptions {
@@ -98,10 +98,7 @@ fn run(command: Command) {
     }
     :extract(card_file, folder, options) =>
       reader.extract(io.open(card_file.path()), options.device, folder.path())
-    :check(card_file) => {
-      reader.check(io.open(card_file.path()))
-      io.write_stdout("The card is sound.\n")
-    }
+    :check(card_file) => io.write_stdout(report.of_check(reader.check(io.open(card_file.path()))))
   }
 }
 

@@ -348,6 +348,51 @@ test "check doesn't call a card sound when it couldn't check a file" with scenar
   })
 }
 
+test "a player's file counts as checked if it's empty, or shares a copy with the tablet"
+    with scenarios {
+  with_tool(() => {
+    write_file("g/BEST.MP3", "twit twoo\n")
+    write_file("g/EMPTY.MP3", "")
+    write_file("g/MAP.JPG", "a picture\n")
+    write_file("g/OWLS/HOOT.WAV", "twit twoo\n")
+    expect run_command("build g card --player-only *.MP3 --tablet-only *.JPG").exit_code == 0
+    expect run_command("check card") == CommandResult { stdout: "The card is sound.\n" }
+  })
+}
+
+test "check gives each name of an unchecked copy a line, in the order of a listing" with scenarios {
+  with_tool(() => {
+    write_file("g/ZED.MP3", "same\n")
+    write_file("g/A.MP3", "same\n")
+    write_file("g/Europe/Owls/Tawny/Night call.wav", "kewick\n")
+    write_file("g/Europe/map.jpg", "a picture\n")
+    expect run_command("build g card --player-only *.MP3 --player-only Owls").exit_code == 0
+    expect run_command("check card") == CommandResult {
+      stdout: """
+        Not checked: A.MP3
+        Not checked: EUROPE/TAWNY/NICA~DLA.WAV
+        Not checked: ZED.MP3
+        The rest of the card is sound.
+
+        """,
+    }
+  })
+}
+
+test "a check that fails prints nothing but its error" with scenarios {
+  with_tool(() => {
+    write_file("card", "x".repeat(4096))
+    expect run_command("check card")
+      == failure(`"card": the tablet can't read this card: its tables weren't found`)
+
+    expect run_command("build in card --player-only *.jpg").exit_code == 0
+    var bytes = card_bytes()
+    bytes[12_288] ^= 1
+    write_file("card", bytes)
+    expect run_command("check card") == failure(`"card": BEST.WAV doesn't match its checksum`)
+  })
+}
+
 // Returns the offset, size and path of each file that `list` prints.
 fn listed_files(device: Device) -> List<(Int, Int, Text)> {
   run_command("list card --as {device}").stdout.lines().map(line => {

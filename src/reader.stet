@@ -5,7 +5,7 @@ import io
 import ./audit
 import ./device { Device }
 import ./heron
-import ./layout { CardSize }
+import ./layout { CardSize, Offset }
 import ./volume { Damage, File, Volume }
 import ./wren
 
@@ -95,14 +95,14 @@ fn draft_name(paths: [Text]) -> Text {
 }
 
 // Fails unless both formats are readable and agree, and the tablet's files match their checksums.
-pub fn check(card: io.File) {
+// The player's format has none, so this returns the paths of its files that couldn't be checked.
+pub fn check(card: io.File) -> List<Text> {
   claim never uses files except [files.read]
   claim if succeeds { audit.check returned _ }
 
   tablet = read_volume(card, :tablet)
-  audit.check(read_volume(card, :player), tablet) catch fault {
-    fail error.other("{card.name}: {fault}")
-  }
+  player = read_volume(card, :player)
+  audit.check(player, tablet) catch fault { fail error.other("{card.name}: {fault}") }
 
   var checked = Set<File>()
   for at, path in tablet.paths() {
@@ -111,4 +111,22 @@ pub fn check(card: io.File) {
       read_file(card, path, file, _ => {})
     }
   }
+
+  unshared_paths(player, tablet)
+}
+
+// Returns the paths of the player's files that have bytes, and that aren't the tablet's too.
+fn unshared_paths(player: Volume, tablet: Volume) -> List<Text> {
+  var shared_places = Set<(Offset, Offset)>()
+  for record in tablet.records {
+    if record.file is some(file) { shared_places.add((file.start, file.size)) }
+  }
+
+  var unshared = List<Text>()
+  for at, path in player.paths() {
+    file = player.records[at].file else continue
+    if file.size > 0 and not shared_places.has((file.start, file.size)) { unshared.push(path) }
+  }
+
+  unshared
 }

@@ -139,6 +139,13 @@ fn each_file<E>(folders: [List<Listed>], at: Size, path: Str, visit: fn(File, St
   }
 }
 
+// What `check` says of a card that passes. The paths are spelled and ordered as in a listing.
+pub fn of_check(unchecked: [Text]) -> Text {
+  if unchecked.is_empty() { return "The card is sound.\n" }
+  lines = unchecked.map(path => printable(path)).sorted().map(path => "Not checked: {path}\n")
+  lines.join("") + "The rest of the card is sound.\n"
+}
+
 // Escapes what a terminal can't show, in a way that keeps different names different.
 fn printable(text: Str) -> Text {
   var shown = ""

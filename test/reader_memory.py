@@ -150,7 +150,7 @@ def check_most_records():
 
 def check_largest_card():
     write_largest_card(longest_paths())
-    assert run("check", "card") == (0, 1, "")
+    assert run("check", "card") == (0, MAX_ENTRIES + 1, "")
     assert run("extract", "card", "out", "--as", "tablet") == (0, 0, "")
     assert run("list", "card", "--as", "player") == (0, MAX_ENTRIES, "")
     assert run("list", "card", "--as", "tablet") == (0, MAX_ENTRIES - 8, "")
