@@ -93,16 +93,23 @@ hashes, and files with the same size and hashes are taken to have the same bytes
   padding after it is the rest of its last unit, and nothing that's called free is in use.
 - A card has the size that was asked for. A file is refused as too large just when it's meant for
   the player, and is 4 GiB or more.
+- Neither device has more than 250,000 entries. A refusal for too many gives a device's true count,
+  which is over that.
 
 **The tables' bytes.**
 - Each format's decoder gives back the very records and map that were encoded, from any card that
   has those bytes in their place.
 - No bytes, however damaged, can make either decoder panic. What one accepts is a sorted tree of a
-  legal depth, with legal and unique names, whose files are aligned and on the card.
+  legal depth and at most 250,000 entries, with legal and unique names, whose files are aligned and
+  on the card.
+- Whatever a header or a label says, a reader asks for at most 185 MB of a format's tables.
 
 **The commands.**
 - `check`'s comparison of the two formats only passes if every file is in units that its device owns
   and that the other reserves.
+- `check` only passes once each of the tablet's files has been through the test of its checksum, and
+  each of the player's is empty, has the offset and size of one of those, or is on the list of those
+  not checked. That it catches damage, and how the list is printed, are only tested.
 - `build` changes the disk by one all-or-nothing save at most, and prints its report only after it.
 - `extract` makes no call that replaces a file, and removes nothing but its own unfinished one.
 
@@ -111,8 +118,7 @@ hashes, and files with the same size and hashes are taken to have the same bytes
   reading the card's file are only tested.
 - They don't say that planning ends, or that a tree which would fit is never refused as too large.
 - They use the code's own rules for which names are legal, and where a folder that's too deep goes.
-- They don't cover running out of memory. A reader holds a format's tables whole, and a header or a
-  label that's forged, checksum and all, can say that those are nearly as large as the card.
+- They bound the tables that are read, but not a command's memory as a whole, which is measured.
 
 ## What's checked on every build
 Each directory is sorted and within its depth, or else the build stops before it writes. Each
@@ -125,7 +131,8 @@ content's size and CRC-32C, as it's copied, are those that it had when it was ha
   a folder is lifted.
 - That the same tree gives the very same card, and that the player's names don't depend on the
   files' bytes or on the tablet's own files.
-- That a tree which fits is built, and that a refusal names a size that works.
+- That a tree which fits is built, that a refusal names a size that works, and that the player is
+  named if both devices have too many entries.
 - The report's text and totals, that padding for alignment isn't called free, that the list of
   renamed entries leads to every file, and that different names never print the same.
 - That a kill, a power cut, a failing disk or a second build leaves one whole card, and that Ctrl-C
@@ -133,3 +140,6 @@ content's size and CRC-32C, as it's copied, are those that it had when it was ha
 - That `extract` gives every file or else fails, even on a disk that ignores case.
 - That `check` passes what `build` writes, and notices overlaps and damage, and that a small card's
   forged tables don't crash `list`, `extract` or `check`.
+- That `check` names no file that it did check, and that it and `list` print paths in order.
+- That `list`, `extract` and `check` stay under 1.5 GB of memory on forged cards, and on one of 2 TiB
+  with the most entries and the longest paths.

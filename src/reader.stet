@@ -11,6 +11,7 @@ import ./wren
 
 pub fn read_volume(card: io.File, device: Device) -> Volume {
   claim never uses files except [files.read]
+  claim if succeeds { result.device == device }
 
   size = CardSize.of(card.size()) else fail error.other("{card.name}: no card has this size")
   match device {
@@ -100,33 +101,91 @@ pub fn check(card: io.File) -> List<Text> {
   claim never uses files except [files.read]
   claim if succeeds { audit.check returned _ }
 
+  // Each of the tablet's files was read against its checksum. Each of the player's is empty, is one
+  // of those, or is in the result.
+  claim if succeeds {
+    any read_volume(_, first) returned tablet {
+      any read_volume(_, second) returned player {
+        first is :tablet
+          and second is :player
+          and check_files(tablet: tablet) returned _
+          and every at, record in player.records {
+            if record.file is some(file) {
+              file.size == 0 or is_shared(file, tablet) or result.has(player.paths()[at])
+            }
+          }
+      }
+    }
+  }
+
   tablet = read_volume(card, :tablet)
   player = read_volume(card, :player)
   audit.check(player, tablet) catch fault { fail error.other("{card.name}: {fault}") }
 
+  check_files(card, tablet)
+  unshared_paths(player, tablet)
+}
+
+// Reads each copy once, however many names it has.
+fn check_files(card: io.File, tablet: Volume) {
+  proved require tablet.device is :tablet
+  claim if succeeds {
+    every record in tablet.records {
+      if record.file is some(wanted) {
+        wanted.checksum is not none and read_file(file: wanted) returned _
+      }
+    }
+  }
+
   var checked = Set<File>()
   for at, path in tablet.paths() {
+    invariant every done in checked { read_file(file: done) returned _ }
+    invariant every record in tablet.records[..at] {
+      if record.file is some(done) { checked.has(done) }
+    }
+
     file = tablet.records[at].file else continue
     if checked.add(file) {
       read_file(card, path, file, _ => {})
     }
   }
-
-  unshared_paths(player, tablet)
 }
 
 // Returns the paths of the player's files that have bytes, and that aren't the tablet's too.
 fn unshared_paths(player: Volume, tablet: Volume) -> List<Text> {
+  claim every at, record in player.records {
+    if record.file is some(file) {
+      file.size == 0 or is_shared(file, tablet) or result.has(player.paths()[at])
+    }
+  }
+
   var shared_places = Set<(Offset, Offset)>()
   for record in tablet.records {
+    invariant every place in shared_places {
+      is_shared(File { start: place.0, size: place.1 }, tablet)
+    }
+
     if record.file is some(file) { shared_places.add((file.start, file.size)) }
   }
 
+  paths = player.paths()
   var unshared = List<Text>()
-  for at, path in player.paths() {
+  for at, path in paths {
+    invariant every i in 0..at {
+      if player.records[i].file is some(done) {
+        done.size == 0 or is_shared(done, tablet) or unshared.has(paths[i])
+      }
+    }
+
     file = player.records[at].file else continue
     if file.size > 0 and not shared_places.has((file.start, file.size)) { unshared.push(path) }
   }
 
   unshared
+}
+
+spec fn is_shared(file: File, tablet: Volume) -> Bool {
+  any record in tablet.records {
+    record.file is some(other) and other.start == file.start and other.size == file.size
+  }
 }

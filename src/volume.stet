@@ -152,6 +152,8 @@ fn suits(file: File, device: Device) -> Bool {
 
 // Returns each record's path from the root, in the records' order.
 pub fn Volume.paths(self) -> List<Text> {
+  claim result.size == @records.size
+
   var paths = List<Text>()
   for record in @records {
     paths.push(
