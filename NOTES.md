@@ -1,28 +1,12 @@
 # Notes
 
-## Open questions
-- **Which files are meant for which device?** SPEC.md doesn't say. Every file goes to both unless
-  `--player-only` or `--tablet-only` names it, so that nothing is left off by a guess.
-- **What happens to a folder that's too deep?** It's lifted to the deepest level that the format
-  has, and keeps its own files. It isn't refused, and it isn't merged into its parent.
-- **Does "the same on every build" cover a tree that has changed?** The builder keeps no history. A
-  short name depends on the entry's own path, so it only changes when two entries of a folder want
-  one name, and the loser may displace a third. An old name can then play another recording: adding
-  `Song 220 Thrush.wav` beside `Song 350 Thrush.wav` and `Song 600 Thrush.wav` gives 350's name to
-  220, and 600's to 350. To prevent that, `build` would have to read the old card.
-- **Do the devices write to the card?** Both formats call the same unused space free, and neither
-  updates the other's map, so if both add files, one can write over the other's. `check` also
-  expects the maps that `build` wrote. Giving all free space to one device would make adding safe.
-- **Must a tree that could fit always be built?** The packing is greedy, and can waste about 10 KiB
-  for each shared file. Two tiny shared files and 20 KiB for the tablet are refused at `--size 48K`,
-  though a layout exists. A search would find more of those, and take longer.
-
 ## Rules that must always hold
 1. Each device sees every file that's meant for it, with the same bytes, and no other file.
 2. Contents that are the same are stored once, whichever files and devices share them.
 3. Nothing on the card overlaps, and everything starts where its devices can address it.
 4. Neither device regards a block of the other's as free.
-5. No two entries of a folder have the same name, and the same tree always gets the same names.
+5. No two entries of a folder have the same name, and the same tree and options always give the same
+   names.
 6. The report accounts for every byte of the card.
 7. A build that fails never leaves half a card.
 8. No card, however damaged or forged, crashes a reader. Under `ulimit -v 4000000`, none runs `list`,
@@ -32,6 +16,15 @@
     checked.
 
 ## Other rules
+- A file goes to both devices, unless `--player-only` or `--tablet-only` names it.
+- A folder that's too deep is lifted to the deepest level that the format has, and keeps its own
+  files. It isn't refused, and it isn't merged into its parent.
+- "The same on every build" means for the same tree and options. The builder keeps no history, so a
+  changed tree can move short names.
+- The player never writes to a card, so both formats call the same unused space free. `check` judges
+  a card as `build` wrote it.
+- The packing is greedy. A tree that a cleverer one could fit may be refused, so long as the refusal
+  names a size that works. None is named if the layout needs more than 2 TiB, the largest card.
 - A name that fits the player once it's in upper case is kept that way. Any other becomes up to four
   letters, `~`, and a tag that's a hash of its path in the tree, so moving it changes its tag. The
   letters are two from the first word and two from the last, or four from a single word.

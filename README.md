@@ -55,6 +55,10 @@ Every file goes to both devices, unless `--player-only` or `--tablet-only` names
 it. Those take patterns as in a .gitignore file, but without `!`, and can be repeated. Case matters,
 so `*.jpg` doesn't name `MAP.JPG`. The exit code is 1 for a failure, and 2 for a wrong command line.
 
+Short names are the same on every build of the same tree with the same options. **A changed tree can
+move them,** so that an old name plays another recording. Adding `Song 220 Thrush.wav` beside
+`Song 350 Thrush.wav` and `Song 600 Thrush.wav` gives 350's name to 220, and 600's to 350.
+
 `check` tests both formats' tables, and the tablet's files against their checksums. WREN has no
 checksums for files, so a player's file only counts as checked if it's empty, or if a tablet's file
 has the same offset and size. If all were checked, it prints `The card is sound.` Otherwise it names
