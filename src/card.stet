@@ -178,6 +178,7 @@ pub fn plan(take files: List<Scanned>, size: CardSize?) -> Card fails Refusal us
     fail Refusal.tree_too_large
   }
 
+  // Each content that has bytes is one item, and the layout gives each item one place.
   proof items_are_stored_once(
     merged.contents,
     items,

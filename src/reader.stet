@@ -140,9 +140,6 @@ fn check_files(card: io.File, tablet: Volume) {
   var checked = Set<File>()
   for at, path in tablet.paths() {
     invariant every done in checked { read_file(file: done) returned _ }
-    invariant every record in tablet.records[..at] {
-      if record.file is some(done) { checked.has(done) }
-    }
 
     file = tablet.records[at].file else continue
     if checked.add(file) {

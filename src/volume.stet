@@ -103,7 +103,6 @@ pub fn Volume.new(
 
   var depths = List.filled(records.size, 0)
   for at in 1..records.size {
-    invariant depths.size == records.size
     invariant every i in 1..at { is_sound_at(device, card_size, records, i) }
     invariant every i in 0..at {
       if records[i].file is none { depths[i] == depth_of(records, i) }

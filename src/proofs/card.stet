@@ -22,6 +22,7 @@ proof fn have_one_order(files: List<Scanned>, relisted: List<Scanned>) {
   claim if by_path(files) returns a and by_path(relisted) returns b { a == b }
 
   if by_path(files) returns a and by_path(relisted) returns b {
+    // No two paths are the same, so there's only one sorted order.
     permutation_distinct(b, files, file => file.path)
     permutation_sorted(a, b, (x, y) => x.path < y.path)
   }

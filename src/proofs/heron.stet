@@ -76,9 +76,4 @@ spec fn is_written(volume: Volume, card_size: CardSize, bytes: [u8]) -> Bool {
 proof fn records_fit(volume: Volume) {
   require volume.device is :tablet
   claim size_of(volume) <= tables_size(volume.card_size, max_records_size)
-
-  spec records = volume.records
-  prove every at in 1..records.size { records[at].name.size <= 128 }
-  prove records[1..].sum(record => record_size(record.name, record.file is not none))
-    <= 150 * (records.size - 1)
 }

@@ -127,11 +127,6 @@ spec fn follows(records: [Record], at: Int) -> Bool {
 proof fn is_a_tree(volume: Volume) {
   require volume.device is :player
   claim is_tree(volume.records)
-
-  spec records = volume.records
-  prove every j in 0..records.size {
-    every i in 0..j { records[i].parent <= records[j].parent }
-  }
 }
 
 proof fn entries_follow(records: [Record], at: Int) {
