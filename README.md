@@ -106,7 +106,7 @@ hashes, and files with the same size and hashes are taken to have the same bytes
 - No bytes, however damaged, can make either decoder panic. What one accepts is a sorted tree of a
   legal depth and at most 250,000 entries, with legal and unique names, whose files are aligned and
   on the card.
-- Whatever a header or a label says, a reader asks for at most 185 MB of a format's tables.
+- Whatever a header or a label says, no read of a card's tables asks for more than 185 MB.
 
 **The commands.**
 - `check`'s comparison of the two formats only passes if every file is in units that its device owns
