@@ -1,12 +1,17 @@
 # Notes
 
+## Open questions
+- Should `names` refuse a tree that's too large for any card? The ticket only has it refuse links and
+  clashing patterns, so it names a tree with over 250,000 entries, or with a player's file of 4 GiB.
+  `build` then refuses that tree, as it does without a names file.
+
 ## Rules that must always hold
 1. Each device sees every file that's meant for it, with the same bytes, and no other file.
 2. Contents that are the same are stored once, whichever files and devices share them.
 3. Nothing on the card overlaps, and everything starts where its devices can address it.
 4. Neither device regards a block of the other's as free.
-5. No two entries of a folder have the same name, and the same tree and options always give the same
-   names.
+5. No two entries of a folder have the same name, and the same tree, options and names file always
+   give the same names.
 6. The report accounts for every byte of the card.
 7. A build that fails never leaves half a card.
 8. No card, however damaged or forged, crashes a reader. Under `ulimit -v 4000000`, none runs `list`,
@@ -14,13 +19,19 @@
 9. Every card that `build` writes can be read as both devices.
 10. When `check` passes, each file of either device is empty, matched a checksum, or is named as not
     checked.
+11. While a names file changes only by `names`, each path on the player leads to the same path in the
+    tree on every card that's built with it, however the tree changes.
+12. With the same tree and patterns, `build` accepts the names file that `names` wrote. A new,
+    unedited one gives the very same card as none.
+13. If `names` fails or is stopped, the names file is as it was, or has all the new lines. `build`
+    never writes it.
 
 ## Other rules
 - A file goes to both devices, unless `--player-only` or `--tablet-only` names it.
 - A folder that's too deep is lifted to the deepest level that the format has, and keeps its own
   files. It isn't refused, and it isn't merged into its parent.
-- "The same on every build" means for the same tree and options. The builder keeps no history, so a
-  changed tree can move short names.
+- "The same on every build" means for the same tree and options. The names file is the only history,
+  so without one a changed tree can move short names.
 - The player never writes to a card, so both formats call the same unused space free. `check` judges
   a card as `build` wrote it.
 - The packing is greedy. A tree that a cleverer one could fit may be refused, so long as the refusal
@@ -31,9 +42,19 @@
 - A name that doesn't fit the tablet is cut, and gets the same kind of tag before its extension.
   Characters that the tablet can't have become `_`.
 - When two entries want one name, one that needs no change wins, then one that only needs upper
-  case, then the one from the shallower folder, and then the first by path. The other gets a tag.
+  case, then the one from the shallower folder, and then the first by path. The other gets a tag. A name
+  that the names file gives in that folder is taken before any of them chooses.
 - The report and `list` print a byte that isn't UTF-8 as `\x{e9}`, a control character or a direction
   mark as `\u{200f}`, and a backslash as `\\`, so that different names never print the same.
+- A path in the names file has just one spelling, the report's. `\u{41}` for `A`, `\x{E9}`, or a tab
+  that isn't escaped is refused. Spaces are never trimmed, so a line of spaces isn't empty.
+- In the names file, `a` and `a/` are different paths. A byte-order mark at its start is skipped, and
+  a comment needn't be UTF-8. A line that repeats both a path and a name is refused for the path.
+- `names` ends its lines with LF, and first ends the file's last line if that has no ending. With
+  nothing to add, it leaves the file alone. Two runs at once take turns. It reads no recording.
+- The first entry without a line is the first that `names` would add. A file that's too large, or too
+  many entries, is reported ahead of that, and a card that's too small after it.
+- The names file can't be a link that leads inside FOLDER, or be CARD under another name.
 - A folder that would hold nothing for a device is left off that device. Hidden files are included.
 - A link, a pipe or a device in the tree stops the build, as does a file that changes while it's read.
 - A device's entries are counted as they'd be on the card, after folders are lifted or left off. A
