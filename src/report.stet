@@ -4,6 +4,7 @@ import ./account { Piece, Use }
 import ./card { Card }
 import ./device { Device }
 import ./directory { Entry }
+import ./spelling { printable }
 import ./volume { File, Volume }
 
 pub fn of_build(card: Card, with_map: Bool) -> Text {
@@ -144,20 +145,4 @@ pub fn of_check(unchecked: [Text]) -> Text {
   if unchecked.is_empty() { return "The card is sound.\n" }
   lines = unchecked.map(path => printable(path)).sorted().map(path => "Not checked: {path}\n")
   lines.join("") + "The rest of the card is sound.\n"
-}
-
-// Escapes what a terminal can't show, in a way that keeps different names different.
-fn printable(text: Str) -> Text {
-  var shown = ""
-  for c in text.chars {
-    match c {
-      '\\' => shown.add(`\\`)
-      // These stand for the bytes of a source name that aren't UTF-8.
-      '\u{10fe00}'..='\u{10feff}' => shown.add("\\x\{{(Int(c) - 0x10fe00).hex(2)}}")
-      _ if c.is_unsafe_to_print() => shown.add("\\u\{{Int(c).hex(1)}}")
-      else => shown.push_char(c)
-    }
-  }
-
-  shown
 }
