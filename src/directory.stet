@@ -195,7 +195,7 @@ fn group_by_folder(device: Device, files: [SourceFile]) -> Map<Text, List<Wish>>
 }
 
 // A file always stays in its own folder. A folder that's too deep moves up to the deepest level.
-fn folder_on_card(device: Device, wish: Wish) -> Text {
+pub fn folder_on_card(device: Device, wish: Wish) -> Text {
   claim result.is_empty() or wish.source.starts_with(result + "/")
   claim wish.is_folder or every at in result.size + 1..wish.source.size { wish.source[at] != '/' }
 

@@ -1,0 +1,79 @@
+// The text file in which the guide keeps the player's names, with a line for each entry.
+import system
+import ./directory
+import ./names { Wish }
+import ./spelling
+
+// Some editors begin a file with this, and don't show it.
+const byte_order_mark = "\u{feff}"
+
+// The name that each line gives, whether or not its path is still in the tree.
+pub type NamesFile { pub readonly names: Map<Wish, Text> }
+
+pub type Problem =
+  | malformed
+  | illegal_name
+  | misspelled_path
+  | impossible_path
+  | repeated_path(earlier: Size)
+  | repeated_name(earlier: Size)
+
+Problem is Shown {
+  fn text(self) -> Text {
+    match self {
+      :malformed => "expected a name, then \" = \", and then a path"
+      :illegal_name => "the player's names are 8.3, and can only have A-Z 0-9 _ - ~"
+      :misspelled_path => "the path isn't spelled as in the report"
+      :impossible_path => "no tree can have this path"
+      :repeated_path(earlier) => "this path is already on line {earlier}"
+      :repeated_name(earlier) => "line {earlier} gives this name in the same folder on the player"
+    }
+  }
+}
+
+pub data BadLine { number: Size, problem: Problem }
+
+BadLine is Shown {
+  fn text(self) -> Text { "line {@number} of the names file: {@problem}" }
+}
+
+pub fn parse(text: [u8]) -> NamesFile fails BadLine uses nothing {
+  var chosen = Map<Wish, Text>()
+  var line_of_path = Map<Wish, Size>(), line_of_name = Map<(Text, Text), Size>()
+  for at, line in (text.strip_prefix(byte_order_mark) else text).lines() {
+    if line.is_empty() or line.starts_with("#") { continue }
+
+    number = at + 1
+    (name, wish) = parse_line(line) catch problem { fail BadLine { number, problem } }
+    if line_of_path.get(wish) is some(earlier) {
+      fail BadLine { number, problem: :repeated_path(earlier) }
+    }
+
+    place = (directory.folder_on_card(:player, wish), name)
+    if line_of_name.get(place) is some(earlier) {
+      fail BadLine { number, problem: :repeated_name(earlier) }
+    }
+
+    line_of_path[wish] = number
+    line_of_name[place] = number
+    chosen[wish] = name
+  }
+
+  NamesFile { names: chosen }
+}
+
+fn parse_line(line: [u8]) -> (Text, Wish) fails Problem {
+  text = line.utf8() else fail :malformed
+  (name, some(shown)) = text.cut_text(" = ") else fail :malformed
+  if not names.is_legal(:player, name) { fail :illegal_name }
+
+  source = spelling.unescaped(shown.trim_suffix("/")) else fail :misspelled_path
+  if not source.split('/').all(part => could_be_in_a_tree(part)) { fail :impossible_path }
+  (name, Wish { source, is_folder: shown.ends_with("/") })
+}
+
+fn could_be_in_a_tree(name: Str) -> Bool {
+  // A listing has escapes only for bytes that aren't UTF-8.
+  bytes = system.encode_file_name(name) else return false
+  system.decode_file_name(bytes) == name and name is not "" | "." | ".." and not bytes.has(0)
+}
