@@ -18,7 +18,9 @@ pub data Entry {
 
 // Returns the root and then every entry below it, sorted by parent and then by name, so that each
 // folder's entries are together. A folder that would hold nothing for this device is left out.
-pub fn plan(device: Device, files: [SourceFile]) -> List<Entry> uses nothing {
+// An entry gets the name that `chosen` has for it, and those that have none are named by the rules.
+pub fn plan(device: Device, files: [SourceFile], chosen: Map<Wish, Text> = Map()) -> List<Entry>
+    uses nothing {
   // Each file that's meant for the device has one entry, with its own content, and no other file
   // has.
   claim every path: Text { files_at(result, path) == meant_at(files, device, path) }
@@ -36,6 +38,7 @@ pub fn plan(device: Device, files: [SourceFile]) -> List<Entry> uses nothing {
   meant = files.filter(file => file.audience.includes(device))
   content_of = Map.of(meant, file => (file.path, file.content))
   var members = group_by_folder(device, meant)
+  var reserved = reserved_by_folder(device, chosen)
 
   var entries: List<Entry> = [
     Entry { parent: 0, name: "", content: none, source: "", change: :kept, is_lifted: false },
@@ -62,7 +65,8 @@ pub fn plan(device: Device, files: [SourceFile]) -> List<Entry> uses nothing {
     }
 
     if members.swap_remove(entries[parent].source) is some(wishes) {
-      add_folder(edit entries, device, parent, wishes, content_of)
+      reserved_here = reserved.swap_remove(entries[parent].source) else Set()
+      add_folder(edit entries, device, parent, wishes, content_of, chosen, reserved_here)
     }
 
     parent += 1
@@ -80,6 +84,8 @@ fn add_folder(
   parent: Size,
   take wishes: List<Wish>,
   content_of: Map<Text, Size>,
+  chosen: Map<Wish, Text>,
+  reserved: Set<Text>,
 ) {
   claim (old entries).is_prefix_of(entries)
   claim every path: Text {
@@ -98,7 +104,7 @@ fn add_folder(
       and (entries[i].content is none or content_of.get(entries[i].source) == entries[i].content)
   }
 
-  var named = names.assign(device, wishes)
+  var named = names.assign_around(device, wishes, chosen, reserved)
   named.sort_by(entry => entry.name[..])
   for at, entry in named {
     invariant (old entries).is_prefix_of(entries) and entries.size == old entries.size + at
@@ -192,6 +198,16 @@ fn group_by_folder(device: Device, files: [SourceFile]) -> Map<Text, List<Wish>>
   }
 
   members
+}
+
+// Returns the names that were chosen in each folder, even for entries that are gone.
+fn reserved_by_folder(device: Device, chosen: Map<Wish, Text>) -> Map<Text, Set<Text>> {
+  var reserved = Map<Text, Set<Text>>()
+  for wish, name in chosen {
+    reserved.get_or_insert(folder_on_card(device, wish), Set()).add(name)
+  }
+
+  reserved
 }
 
 // A file always stays in its own folder. A folder that's too deep moves up to the deepest level.

@@ -10,8 +10,12 @@ fn path_on_card(entries: [Entry], at: Size) -> Text {
   }
 }
 
-fn paths_on_card(device: Device, files: [SourceFile]) -> List<Text> {
-  entries = plan(device, files)
+fn paths_on_card(
+  device: Device,
+  files: [SourceFile],
+  chosen: Map<Wish, Text> = Map(),
+) -> List<Text> {
+  entries = plan(device, files, chosen)
   List.filled_by(entries.size - 1, i => path_on_card(entries, i + 1))
 }
 
@@ -46,6 +50,38 @@ test "a folder that holds nothing for a device is left out" {
   files = [SourceFile { path: "photos/wren.jpg", audience: :tablet, content: 0 }]
   expect paths_on_card(:player, files) == []
   expect paths_on_card(:tablet, files) == ["/photos", "/photos/wren.jpg"]
+}
+
+// A path that ends in a slash is a folder's.
+fn choose(lines: [(Str, Str)]) -> Map<Wish, Text> {
+  Map.of(
+    lines,
+    ((name, path)) => (
+      Wish { source: path.trim_suffix("/"), is_folder: path.ends_with("/") },
+      copy name,
+    ),
+  )
+}
+
+test "an entry gets the name that was chosen for it, and stays in its folder" {
+  files = for_both(["eu/owls/barn/A.WAV", "eu/owls/barn/B.WAV", "eu/owls/barn/C.WAV"])
+  chosen = choose([
+    ("TYTO", "eu/owls/barn/"),
+    ("B.WAV", "eu/owls/barn/A.WAV"),
+    ("A.WAV", "eu/owls/barn/B.WAV"),
+    ("C.WAV", "eu/owls/barn/C.WAV"),
+  ])
+  expect paths_on_card(:player, files, chosen)
+    == ["/EU", "/EU/TYTO", "/EU/TYTO/A.WAV", "/EU/TYTO/B.WAV", "/EU/TYTO/C.WAV"]
+  expect plan(:player, files, chosen)[1..].map(entry => (entry.change, entry.content))
+    == [(:upper_cased, none), (:chosen, none), (:chosen, 1), (:chosen, 0), (:kept, 2)]
+}
+
+test "a name that was chosen for an entry that's gone is taken, in just its own folder" {
+  files = for_both(["HOOT.WAV", "eu/HOOT.WAV", "eu/calls/x"])
+  chosen = choose([("HOOT.WAV", "Old hoot.wav"), ("CALLS", "eu/owls/gone/"), ("X", "eu/calls")])
+  expect paths_on_card(:player, files, chosen)
+    == ["/EU", "/HOOT~UOP.WAV", "/EU/CALL~9N5", "/EU/HOOT.WAV", "/EU/CALL~9N5/X"]
 }
 
 type FolderName = birds | owls | long_folder_name

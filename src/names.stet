@@ -21,12 +21,35 @@ pub table Change | reason: Str {
   upper_cased    | "upper case"
   unfit          | "name doesn't fit"
   taken          | "name is taken"
+  chosen         | "names file"
 }
 
 pub data Named { wish: Wish, name: Text, change: Change }
 
-// Names the entries of one folder. The order of the wishes makes no difference.
-pub fn assign(device: Device, take wishes: List<Wish>) -> List<Named> uses nothing {
+// Names the entries of one folder, each by the name that was chosen for it if there's one. The
+// others can't have a name that's reserved.
+pub fn assign_around(
+  device: Device,
+  take wishes: List<Wish>,
+  chosen: Map<Wish, Text>,
+  reserved: Set<Text>,
+) -> List<Named> uses nothing {
+  var named = List<Named>(), others = List<Wish>()
+  for wish in take wishes {
+    if chosen.get(wish) is some(name) {
+      change: Change = if name == wish.own_name() { :kept } else { :chosen }
+      named.push(Named { wish, name, change })
+    } else {
+      others.push(wish)
+    }
+  }
+
+  named + assign(device, others, reserved)
+}
+
+// Names entries of one folder by the rules. The order of the wishes makes no difference.
+pub fn assign(device: Device, take wishes: List<Wish>, reserved: Set<Text> = Set()) -> List<Named>
+    uses nothing {
   // Each wish is named once, and no two get the same name.
   claim result.size == (old wishes).size
   claim is_permutation(result.map(entry => entry.wish), old wishes)
@@ -39,14 +62,16 @@ pub fn assign(device: Device, take wishes: List<Wish>) -> List<Named> uses nothi
     if entry.change is :kept { entry.name == entry.wish.own_name() }
   }
 
-  // A legal name is only lost to another entry whose own name it is.
+  // A legal name that isn't reserved is only lost to another entry whose own name it is.
   claim every wish in old wishes {
-    if is_legal(device, wish.own_name()) {
+    if is_legal(device, wish.own_name()) and not reserved.has(wish.own_name()) {
       any entry in result { entry.change is :kept and entry.name == wish.own_name() }
     }
   }
 
-  claim every entry in result { is_legal(device, entry.name) }
+  claim every entry in result {
+    is_legal(device, entry.name) and not reserved.has(entry.name)
+  }
 
   // Whoever has to change least chooses first, and then a folder that wasn't lifted.
   wishes.sort_by(
@@ -61,7 +86,7 @@ pub fn assign(device: Device, take wishes: List<Wish>) -> List<Named> uses nothi
   }
 
   // Tags come last, so that one can't take a name that another entry has by itself.
-  var named = List<Named>(), taken = Set<Text>(), left = List<Wish>()
+  var named = List<Named>(), taken = copy reserved, left = List<Wish>()
   for at, wish in wishes {
     invariant every entry in named { taken.has(entry.name) }
     invariant named.size + left.size == at
@@ -72,7 +97,7 @@ pub fn assign(device: Device, take wishes: List<Wish>) -> List<Named> uses nothi
     }
 
     invariant every name in taken {
-      any entry in named { entry.name == name }
+      reserved.has(name) or any entry in named { entry.name == name }
     }
 
     invariant every entry in named {
@@ -85,7 +110,7 @@ pub fn assign(device: Device, take wishes: List<Wish>) -> List<Named> uses nothi
     }
 
     invariant every done in wishes[..at] {
-      if is_legal(device, done.own_name()) {
+      if is_legal(device, done.own_name()) and not reserved.has(done.own_name()) {
         any entry in named { entry.change is :kept and entry.name == done.own_name() }
       }
     }

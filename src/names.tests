@@ -55,6 +55,12 @@ test "of two entries that want one name, the shallower wins, and then the first 
   expect names_of(:player, ["EU/calls", "EU/A/CALLS"])[1] == "CALLS"
 }
 
+test "a tag passes over a name that's reserved" {
+  first = names_of(:player, ["Common Cuckoo.wav"])[0]
+  second = names_of(:player, ["Common Cuckoo.wav", first])[0]
+  expect assign(:player, files(["Common Cuckoo.wav"]), Set.of([first]))[0].name == second
+}
+
 test "a new recording doesn't rename its neighbors" {
   before = names_of(:player, ["Reed Warbler.wav", "Red Wattlebird.wav"])
   after = names_of(:player, ["Reed Warbler.wav", "Red Wattlebird.wav", "Red Warbler.wav"])
