@@ -145,7 +145,7 @@ pub spec fn meant_at(files: [SourceFile], device: Device, path: Str) -> Int {
   files.count(file => file.audience.includes(device) and file.path == path)
 }
 
-spec fn Entry.wish(self) -> Wish { Wish { source: @source, is_folder: @content is none } }
+pub fn Entry.wish(self) -> Wish { Wish { source: @source, is_folder: @content is none } }
 
 spec fn is_in_its_folder(device: Device, entries: [Entry], at: Int) -> Bool {
   0 <= at < entries.size

@@ -9,8 +9,10 @@ import system
 import tasks
 import ./card
 import ./device { Device }
+import ./directory { SourceFile }
 import ./image
 import ./layout { CardSize }
+import ./names_file
 import ./reader
 import ./report
 import ./selection { Pattern, Selection }
@@ -24,6 +26,8 @@ claim before io.File.read_exact(_, _, size) { size <= 185_000_000 }
 type Command =
   // put a folder tree on a new card
   | build(folder: cli.File, card: cli.File, BuildOptions)
+  // add a line to a names file for each of the player's files and folders that has none
+  | names(folder: cli.File, file: cli.File, NamesOptions)
   // list the offset, size and path of each file that a device sees
   | list(card: cli.File, ReadOptions)
   // copy what a device sees into a new folder
@@ -38,6 +42,11 @@ data BuildOptions {
   map: Bool,                   // also list what's at each offset of the card
 }
 
+data NamesOptions {
+  player_only: List<Pattern>,  // keep these files or folders from the tablet
+  tablet_only: List<Pattern>,  // keep these files or folders from the player
+}
+
 data ReadOptions {
   device: Device,  // whose format to read
 }
@@ -49,6 +58,10 @@ BuildOptions is cli.Cli {
   size as "--size SIZE",
   player_only as "--player-only PATTERN",
   tablet_only as "--tablet-only PATTERN"
+}
+
+NamesOptions is cli.Cli {
+  player_only as "--player-only PATTERN", tablet_only as "--tablet-only PATTERN"
 }
 
 type SizeOption { bytes: CardSize }
@@ -72,26 +85,61 @@ fn build(folder: Path, card_path: Path, options: BuildOptions) {
   claim before io.write_stdout(_) { io.save_with returned _ }
 
   tree = io.Folder.open_to_read(folder)
-
-  // A save follows a link even if it leads to nothing yet, but `is_within` doesn't.
-  if io.is_within(file_details.resolve_link(card_path), folder) {
+  if would_save_within(card_path, folder) {
     fail error.other("the card can't be inside the folder that it's built from")
   }
 
   paths = source.list(tree)
   selection = Selection { player_only: options.player_only, tablet_only: options.tablet_only }
-  for pattern in selection.unused(paths) {
-    io.print_error("twocard: warning: no file matches {pattern}")
-  }
+  warn_of_unused_patterns(selection, paths)
 
   planned = card.plan(source.scan(tree, paths, selection), options.size?.bytes)
   image.write(planned, tree, card_path)
   io.write_stdout(report.of_build(planned, options.map))
 }
 
+fn add_names(folder: Path, file: Path, options: NamesOptions) {
+  // Its only change to the disk is one all-or-nothing update, and no line is printed without that.
+  claim never uses files except [files.read, io.update]
+  claim io.update.calls.size <= 1
+  claim before io.write_stdout(_) { io.update returned _ }
+
+  tree = io.Folder.open_to_read(folder)
+  if would_save_within(file, folder) { fail error.other(names_inside_folder) }
+
+  paths = source.list(tree)
+  selection = Selection { player_only: options.player_only, tablet_only: options.tablet_only }
+  warn_of_unused_patterns(selection, paths)
+
+  // Names don't depend on the files' bytes, so those aren't read.
+  files = paths.map(path => SourceFile { path, audience: selection.audience_of(path), content: 0 })
+  var added = ""
+  io.update(file, saved => {
+    text = saved else []
+    added = names_file.parse(text).lines_to_add(files)
+    names_file.appended(text, added)
+  })
+
+  io.write_stdout(added)
+}
+
+const names_inside_folder: LogLine = "the names file can't be inside the folder that it names"
+
+// A save follows a link even if it leads to nothing yet, but `is_within` doesn't.
+fn would_save_within(path: Path, folder: Path) -> Bool {
+  io.is_within(file_details.resolve_link(path), folder)
+}
+
+fn warn_of_unused_patterns(selection: Selection, paths: [Text]) {
+  for pattern in selection.unused(paths) {
+    io.print_error("twocard: warning: no file matches {pattern}")
+  }
+}
+
 fn run(command: Command) {
   match command {
     :build(folder, card_file, options) => build(folder.path(), card_file.path(), options)
+    :names(folder, file, options) => add_names(folder.path(), file.path(), options)
     :list(card_file, options) => {
       seen = reader.read_volume(io.open(card_file.path()), options.device)
       report.listing(seen, text => io.write_stdout(text))

@@ -5,8 +5,8 @@ import ./device { Audience }
 import ./samples { NearBoundary }
 import ./wren
 import server/scenarios {
-  CommandResult, check_all_or_nothing, check_concurrent, main_host, read_file_bytes, run_command,
-  start_command, write_file,
+  CommandResult, check_all_or_nothing, check_concurrent, main_host, read_file, read_file_bytes,
+  run_command, start_command, write_file,
 }
 
 fn with_tool(scene: fn()) {
@@ -138,12 +138,16 @@ fn files_below(folder: Str) -> List<Text> {
 
 test "whenever Ctrl-C comes, it leaves no part of a file" with scenarios {
   set_time_limit(120s)
-  (command, output) =
-    each(("build other out/card", "out/card"), ("extract whole out --as tablet", "out/a.wav"))
+  (command, output, original) = each(
+    ("build other out/card", "out/card", "whole"),
+    ("extract whole out --as tablet", "out/a.wav", "other/a.wav"),
+    ("names other out/names", "out/names", "all_names"),
+  )
   delay = each(0..40)
   with_tool(() => {
     expect run_command("build other whole").exit_code == 0
-    whole = card_bytes(if output == "out/card" { "whole" } else { "other/a.wav" })
+    write_file("all_names", "A.WAV = a.wav\n")
+    whole = card_bytes(original)
     main_host().edit_disk(disk => { disk.folders["out"] = true })
 
     process = start_command(command)
@@ -526,5 +530,104 @@ test "hidden files and folders go on the card" with scenarios {
     write_file("tree/.calls/.rare/.hoot", "hoot")
     expect run_command("build tree card").exit_code == 0
     expect run_command("list card --as tablet").stdout == "12288  4  .calls/.rare/.hoot\n"
+  })
+}
+
+test "names creates the file, and then has nothing to add" with scenarios {
+  with_tool(() => {
+    write_file("g/BEST.WAV", "twit twoo\n")
+    write_file("g/Europe/Owls/Tawny/Night call.wav", "twit twoo\n")
+    write_file(`g/Europe/Owls/Tawny/a = b\c.wav`, "kewick\n")
+    write_file("g/Europe/intro.mp3", "welcome\n")
+    write_file("g/Europe/map.jpg", "a picture\n")
+    write_file("g/Maps/coast.jpg", "a coast\n")
+    lines = """
+      BEST.WAV = BEST.WAV
+      EUROPE = Europe/
+      TAWNY = Europe/Owls/Tawny/
+      NICA~DLA.WAV = Europe/Owls/Tawny/Night call.wav
+      ABC~3TO.WAV = Europe/Owls/Tawny/a = b\\\\c.wav
+      INTRO.MP3 = Europe/intro.mp3
+
+      """
+    for stdout in [lines, ""] {
+      expect run_command("names g names.txt --tablet-only *.jpg") == CommandResult { stdout }
+      expect read_file("names.txt") == lines
+    }
+  })
+}
+
+const last_springs_names = "# Kept since last spring\r\nSOTH~Y1C.WAV = Song 350 Thrush.wav\r\n"
+  + "SOTH~QDL.WAV = Song 600 Thrush.wav\r\nHOOT.WAV = Old hoot.wav\r\n\r\nEUROPE = Europe/\r\n"
+  + "TAWNY = Europe/Owls/Tawny/\r\nTAWNIGHT.WAV = Europe/Owls/Tawny/Night call.wav"
+
+fn write_this_years_guide() {
+  write_file("g/Song 220 Thrush.wav", "two twenty\n")
+  write_file("g/Song 350 Thrush.wav", "three fifty\n")
+  write_file("g/Song 600 Thrush.wav", "six hundred\n")
+  write_file("g/HOOT.WAV", "a new hoot\n")
+  write_file("g/Europe/Owls/Tawny/Night call.wav", "twit twoo\n")
+  write_file("g/Europe/Owls/Tawny/HOOT.WAV", "hoo\n")
+  write_file("names.txt", last_springs_names)
+}
+
+test "names keeps what was there, and gives no old name to a new recording" with scenarios {
+  with_tool(() => {
+    write_this_years_guide()
+    added = """
+      HOOT.WAV = Europe/Owls/Tawny/HOOT.WAV
+      HOOT~UOP.WAV = HOOT.WAV
+      SOTH~UDY.WAV = Song 220 Thrush.wav
+
+      """
+    expect run_command("names g names.txt") == CommandResult { stdout: added }
+    expect read_file("names.txt") == "{last_springs_names}\n{added}"
+  })
+}
+
+test "with nothing to add, names creates an empty file, and leaves an old one alone"
+    with scenarios {
+  with_tool(() => {
+    expect run_command("names other new.txt --tablet-only *.wav") == CommandResult {}
+    expect read_file("new.txt") == ""
+
+    write_file("old.txt", "CUCKOO = a.wav")
+    expect run_command("names other old.txt --player-only *.png")
+      == CommandResult { stderr: "twocard: warning: no file matches *.png\n" }
+    expect read_file("old.txt") == "CUCKOO = a.wav"
+  })
+}
+
+test "names writes nothing if it refuses" with scenarios {
+  with_tool(() => {
+    write_file("g/Garden Warbler.wav", "babble\n")
+    write_file("g/Wren.wav", "trill\n")
+    text = "WREN.WAV = Wren.wav\nGARDENWAR.WAV = Garden Warbler.wav\n"
+    write_file("names.txt", text)
+    expect run_command("names g names.txt") == failure(
+      "line 2 of the names file: the player's names are 8.3, and can only have A-Z 0-9 _ - ~"
+    )
+    expect read_file("names.txt") == text
+
+    expect run_command("names nowhere new.txt") == failure(`"nowhere": no such file or folder`)
+    expect run_command("names in new.txt --player-only Owls --tablet-only *.jpg")
+      == failure("Owls/photo.jpg: matches both --player-only and --tablet-only")
+    expect run_command("names in in/Owls/new.txt")
+      == failure("the names file can't be inside the folder that it names")
+    expect read_file(each("new.txt", "in/Owls/new.txt")) is none
+  })
+}
+
+test "whatever fails, the names file is as it was or has all the new lines" with scenarios {
+  with_tool(() => {
+    if each(false, true) { write_file("names.txt", last_springs_names) }
+    check_all_or_nothing("names in names.txt")
+  })
+}
+
+test "two runs of names at once take turns" with scenarios {
+  with_tool(() => {
+    write_file("other/BEST.wav", "wants the same name")
+    check_concurrent("names in names.txt", "names other names.txt")
   })
 }

@@ -1,6 +1,6 @@
 // The text file in which the guide keeps the player's names, with a line for each entry.
 import system
-import ./directory
+import ./directory { Entry, SourceFile }
 import ./names { Wish }
 import ./spelling
 
@@ -60,6 +60,29 @@ pub fn parse(text: [u8]) -> NamesFile fails BadLine uses nothing {
   }
 
   NamesFile { names: chosen }
+}
+
+// Returns a line for each of the player's entries that has none, named by the rules.
+pub fn NamesFile.lines_to_add(self, files: [SourceFile]) -> Text uses nothing {
+  entries = directory.plan(:player, files, @names)
+  var lines = @unnamed(entries).map(entry => (spelled_path(entry), entry.name))
+  lines.sort()
+  lines.map(((path, name)) => "{name} = {path}\n").join("")
+}
+
+// Returns the entries that have no line. The first entry is the root, which needs none.
+pub fn NamesFile.unnamed(self, entries: [Entry]) -> List<Entry> {
+  entries[1..].filter(entry => not @names.has(entry.wish()))
+}
+
+pub fn spelled_path(entry: Entry) -> Text {
+  spelling.printable(entry.source) + if entry.content is none { "/" } else { "" }
+}
+
+// Adds lines to a file's text, whose last line may have no ending.
+pub fn appended(text: [u8], lines: Str) -> List<u8> {
+  needs_ending = not lines.is_empty() and not text.is_empty() and not text.ends_with("\n")
+  concat([text, if needs_ending { "\n" } else { "" }, lines])
 }
 
 fn parse_line(line: [u8]) -> (Text, Wish) fails Problem {

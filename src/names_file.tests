@@ -60,3 +60,21 @@ test "a name is given once in each of the player's folders, after lifting" {
   expect refusal("A = eu/\nA = eu/a\nA = eu/owls/a\nA = eu/owls/tawny/a\nA = us/owls/tawny/")
     is none
 }
+
+fn for_both(paths: [Str]) -> List<SourceFile> {
+  paths.map(path => SourceFile { path, audience: :both, content: 0 })
+}
+
+test "new lines are in the byte order of their paths as spelled" {
+  lines = parse("").lines_to_add(for_both(["a0", "a/z", "a.b", "a\n", "a]", "B"])).lines()
+  expect lines.map(line => line.cut_text(" = ").1 else "")
+    == ["B", "a.b", "a/", "a/z", "a0", `a\u{a}`, "a]"]
+}
+
+test "the line that's added for any name is read back" (start: Text, bytes: List<u8>) {
+  name = system.decode_file_name(concat([start, bytes, "z"]).filter(byte => byte is not 0 | '/'))
+  files = for_both(["{name}/{name}"])
+  read_back = parse(parse("").lines_to_add(files))
+  expect read_back.names.keys() == [folder(name), file("{name}/{name}")]
+  expect read_back.lines_to_add(files) == ""
+}
