@@ -3,9 +3,10 @@ part proofs/card
 
 import ./contents { Fingerprint, Merged, Scanned }
 import ./device { Device, max_entries }
-import ./directory { Entry }
+import ./directory { Entry, SourceFile }
 import ./heron
 import ./layout { CardSize, Item, Layout, Offset }
+import ./names_file { NamesFile }
 import ./unit_map
 import ./volume { File, Record, Volume }
 import ./wren
@@ -92,6 +93,7 @@ pub spec fn points_to(
 pub type Refusal =
   | file_too_large(Text)
   | too_many_entries(Device, count: Size)
+  | unnamed(count: Size, first: Text)
   | tree_too_large
   | card_too_small(Offset)
 
@@ -103,14 +105,19 @@ Refusal is Shown {
       :too_many_entries(device, count) =>
         "the {device} would have {count.with_commas()} entries (files and folders), "
           + "and the limit is {max_entries.with_commas()}"
+      :unnamed(count, first) =>
+        "the names file has no line for {count.with_commas()} of the player's entries, "
+          + "starting with {first} (run `twocard names`)"
       :tree_too_large => "the files don't fit on the largest card, which is 2 TiB"
       :card_too_small(size) => "the files don't fit on a card of that size (--size {size} would do)"
     }
   }
 }
 
-// With no `size`, the card is just large enough for its layout.
-pub fn plan(take files: List<Scanned>, size: CardSize?) -> Card fails Refusal uses nothing {
+// With no `size`, the card is just large enough for its layout. With no `chosen`, the player's
+// names come from the rules, as the tablet's always do.
+pub fn plan(take files: List<Scanned>, size: CardSize?, chosen: NamesFile? = none) -> Card
+    fails Refusal uses nothing {
   // Each device has one entry for each file that's meant for it, and none for any other.
   claim if succeeds {
     every device: Device {
@@ -135,11 +142,12 @@ pub fn plan(take files: List<Scanned>, size: CardSize?) -> Card fails Refusal us
     }
   }
 
-  // The names depend on nothing but the files, taken in the order of their paths.
+  // The names depend on nothing but the files, taken in the order of their paths, and for the
+  // player the names file.
   claim if succeeds {
     every device: Device {
       result.view(device).entries
-        == directory.plan(device, contents.merge(by_path(old files)).files)
+        == entries_for(device, contents.merge(by_path(old files)).files, chosen)
     }
   }
 
@@ -150,7 +158,7 @@ pub fn plan(take files: List<Scanned>, size: CardSize?) -> Card fails Refusal us
     == (old files).any(file => file.audience.includes(:player) and file.fingerprint.size >= 1 << 32)
   claim if fails :card_too_small(needed) { size is some(wanted) and needed > wanted }
   claim if fails :too_many_entries(device, count) {
-    count == directory.plan(device, contents.merge(by_path(old files)).files).size - 1
+    count == entries_for(device, contents.merge(by_path(old files)).files, chosen).size - 1
       and count > 250_000
   }
 
@@ -162,12 +170,17 @@ pub fn plan(take files: List<Scanned>, size: CardSize?) -> Card fails Refusal us
 
   in_order = by_path(files)
   merged = contents.merge(in_order)
-  player = directory.plan(:player, merged.files)
-  tablet = directory.plan(:tablet, merged.files)
+  player = entries_for(:player, merged.files, chosen)
+  tablet = entries_for(:tablet, merged.files, chosen)
 
   // The root doesn't count.
   if player.size - 1 > max_entries { fail :too_many_entries(:player, player.size - 1) }
   if tablet.size - 1 > max_entries { fail :too_many_entries(:tablet, tablet.size - 1) }
+
+  if chosen is some(file) {
+    unnamed = file.unnamed(player).map(entry => names_file.spelled_path(entry))
+    if unnamed.min() is some(first) { fail :unnamed(unnamed.size, first) }
+  }
 
   tablet_records = tablet.sum(entry => heron.record_size(entry.name, entry.content is not none))
   items = items_of(merged.contents)
@@ -207,6 +220,14 @@ pub fn plan(take files: List<Scanned>, size: CardSize?) -> Card fails Refusal us
 
 pub fn Card.view(self, device: Device) -> read View {
   if device is :player { @player } else { @tablet }
+}
+
+fn entries_for(device: Device, files: [SourceFile], chosen: NamesFile?) -> List<Entry> {
+  if device is :player and chosen is some(file) {
+    directory.plan(device, files, file.names)
+  } else {
+    directory.plan(device, files)
+  }
 }
 
 fn by_path(take files: List<Scanned>) -> List<Scanned> {

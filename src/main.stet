@@ -12,7 +12,7 @@ import ./device { Device }
 import ./directory { SourceFile }
 import ./image
 import ./layout { CardSize }
-import ./names_file
+import ./names_file { NamesFile }
 import ./reader
 import ./report
 import ./selection { Pattern, Selection }
@@ -39,6 +39,7 @@ data BuildOptions {
   size: SizeOption?,           // the card's size, such as 64M; by default, just what's needed
   player_only: List<Pattern>,  // keep these files or folders from the tablet
   tablet_only: List<Pattern>,  // keep these files or folders from the player
+  names: cli.File?,            // give the player's files and folders the names in this file
   map: Bool,                   // also list what's at each offset of the card
 }
 
@@ -56,6 +57,7 @@ ReadOptions is cli.Cli { device as "--as" }
 
 BuildOptions is cli.Cli {
   size as "--size SIZE",
+  names as "--names FILE",
   player_only as "--player-only PATTERN",
   tablet_only as "--tablet-only PATTERN"
 }
@@ -89,13 +91,20 @@ fn build(folder: Path, card_path: Path, options: BuildOptions) {
     fail error.other("the card can't be inside the folder that it's built from")
   }
 
+  chosen = options.names.map(file => read_names(file.path(), folder, card_path))
   paths = source.list(tree)
   selection = Selection { player_only: options.player_only, tablet_only: options.tablet_only }
   warn_of_unused_patterns(selection, paths)
 
-  planned = card.plan(source.scan(tree, paths, selection), options.size?.bytes)
+  planned = card.plan(source.scan(tree, paths, selection), options.size?.bytes, chosen)
   image.write(planned, tree, card_path)
   io.write_stdout(report.of_build(planned, options.map))
+}
+
+fn read_names(file: Path, folder: Path, card_path: Path) -> NamesFile {
+  if io.is_within(file, folder) { fail error.other(names_inside_folder) }
+  if io.is_same_file(file, card_path) { fail error.other("the names file can't be the card") }
+  names_file.parse(io.read(file))
 }
 
 fn add_names(folder: Path, file: Path, options: NamesOptions) {
