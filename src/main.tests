@@ -683,6 +683,16 @@ test "build gives each of the player's entries the name on its line" with scenar
   })
 }
 
+test "a new, unedited names file gives the very same card as none" with scenarios {
+  with_tool(() => {
+    patterns = each("--tablet-only *.jpg", "--player-only Barn")
+    expect run_command("names in names.txt {patterns}").exit_code == 0
+    expect run_command("build in named --names names.txt {patterns}").exit_code == 0
+    expect run_command("build in card {patterns}").exit_code == 0
+    expect card_bytes("named") == card_bytes()
+  })
+}
+
 test "a lifted folder whose line gives its own name is only too deep" with scenarios {
   with_tool(() => {
     write_file("g/A/B/C/D", "hoot")

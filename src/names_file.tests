@@ -1,3 +1,8 @@
+import ./card { Card }
+import ./contents { Fingerprint, Scanned }
+import ./device { Audience }
+import ./volume
+
 fn file(source: Str) -> Wish { Wish { source, is_folder: false } }
 fn folder(source: Str) -> Wish { Wish { source, is_folder: true } }
 
@@ -77,4 +82,144 @@ test "the line that's added for any name is read back" (start: Text, bytes: List
   read_back = parse(parse("").lines_to_add(files))
   expect read_back.names.keys() == [folder(name), file("{name}/{name}")]
   expect read_back.lines_to_add(files) == ""
+}
+
+// These are few, so that entries often want one name. The songs' tags collide at the tree's top.
+table Part | text: Str {
+  upper    | "A"
+  lower    | "a"
+  song_220 | "Song 220 Thrush.wav"
+  song_350 | "Song 350 Thrush.wav"
+  song_600 | "Song 600 Thrush.wav"
+}
+
+data DrawnPath { folders: List<Part>, last: Part }
+
+fn DrawnPath.text(self) -> Text {
+  (@folders.first_items(3).map(part => part.text) + [@last.text]).join("/")
+}
+
+// Each change replaces whatever is in its way, so a file can become a folder, and the reverse.
+fn change_tree(edit tree: List<Scanned>, path: Str, audience: Audience?) {
+  tree.retain(
+    other => not "{other.path}/".starts_with("{path}/") and not path.starts_with("{other.path}/")
+  )
+  if audience is some(devices) {
+    fingerprint = Fingerprint { size: 1000 * path.size, digest: [0; 32], checksum: 0 }
+    tree.push(Scanned { path, audience: devices, fingerprint })
+  }
+}
+
+// What the `names` command makes of a file's text.
+fn after_names(text: [u8], tree: [Scanned]) -> List<u8> {
+  appended(text, parse(text).lines_to_add(contents.merge(tree).files))
+}
+
+// Returns each path on the player, and the path in the tree that it leads to.
+fn leads(planned: Card) -> List<(Text, Text)> {
+  paths = planned.player.volume.paths()
+  List.filled_by(paths.size, i => (paths[i], spelled_path(planned.player.entries[i])))
+}
+
+test "however the tree changes, a path on the player never leads to another path in the tree" (
+  changes: List<(DrawnPath, Audience?, Bool)>,
+) {
+  var tree = List<Scanned>(), text = List<u8>(), ever = Map<Text, Text>()
+  for (path, audience, runs_names) in changes {
+    change_tree(edit tree, path.text(), audience)
+    if runs_names { text = after_names(text, tree) }
+
+    planned = card.plan(tree, none, parse(text)) catch :unnamed(_, _) {
+      expect not runs_names
+      continue
+    }
+
+    for (on_player, in_tree) in leads(planned) {
+      expect ever.get_or_insert(on_player, in_tree) == in_tree
+    }
+
+    // Nor does a recording that comes back get another name.
+    expect Set.of(ever.values()).size == ever.size
+  }
+}
+
+test "a new file gives the same card as none, and an edited one changes only the player's names" (
+  changes: List<(DrawnPath, Audience)>,
+) {
+  var tree = List<Scanned>()
+  for (path, audience) in changes { change_tree(edit tree, path.text(), audience) }
+  text = after_names("", tree).into_text() else panic("names wrote something else than UTF-8")
+  (plain, unedited) = (card.plan(tree, none), card.plan(tree, none, parse(text)))
+  expect unedited.player.volume == plain.player.volume
+
+  // The edit numbers the entries from the last one, and turns the lines around.
+  paths = text.lines().reversed().map(line => line.cut_text(" = ").1 else "")
+  edited_text = List.filled_by(paths.size, i => "{i} = {paths[i]}\n").join("")
+  edited = card.plan(tree, none, parse(edited_text))
+  for entry in edited.player.entries[1..] {
+    expect entry.name.to_int() == paths.find(spelled_path(entry))
+  }
+
+  for planned in [unedited, edited] {
+    expect planned.layout == plain.layout and planned.tablet == plain.tablet
+    expect places(planned) == places(plain)
+  }
+}
+
+// Returns the folder and the bytes on the card of each of the player's entries, by its path.
+fn places(planned: Card) -> Map<Text, (Text, volume.File?)> {
+  entries = planned.player.entries
+  Map.of_pairs(
+    List.filled_by(
+      entries.size,
+      i => (
+        entries[i].source,
+        (entries[entries[i].parent].source, planned.player.volume.records[i].file),
+      ),
+    )
+  )
+}
+
+data DrawnLine { is_named_a: Bool, path: DrawnPath, is_folder: Bool }
+
+// The player has two levels of folders, so any folder below the top is in the top one of its path.
+fn DrawnLine.folder_on_player(self) -> List<Part> {
+  copy @path.folders.first_items(if @is_folder { 1 } else { 3 })
+}
+
+fn DrawnLine.spelled(self) -> Text {
+  @path.text() + if @is_folder { "/" } else { "" }
+}
+
+// The ticket's two rules about earlier lines, by comparing every pair.
+fn first_repeat(lines: [DrawnLine]) -> (Size, Problem)? {
+  for at, line in lines {
+    if lines[..at].find_where(other => other.spelled() == line.spelled()) is some(earlier) {
+      return (at + 1, :repeated_path(earlier + 1))
+    }
+
+    same_name = lines[..at].find_where(
+      other => other.is_named_a == line.is_named_a
+        and other.folder_on_player() == line.folder_on_player()
+    )
+    if same_name is some(earlier) { return (at + 1, :repeated_name(earlier + 1)) }
+  }
+
+  none
+}
+
+test "just the first repeat is refused, and names can add to any other file" (
+  lines: List<DrawnLine>,
+  changes: List<DrawnPath>,
+) {
+  text =
+    lines.map(line => "{if line.is_named_a { "A" } else { "B" }} = {line.spelled()}").join("\n")
+  expect refusal(text) == first_repeat(lines)
+  if first_repeat(lines) is not none { return }
+
+  var tree = List<Scanned>()
+  for path in changes { change_tree(edit tree, path.text(), :both) }
+  longer = parse(after_names(text, tree))
+  expect parse(text).names.all((wish, name) => longer.names.get(wish) == name)
+  _ = card.plan(tree, none, longer)
 }
