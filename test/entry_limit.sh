@@ -22,6 +22,12 @@ for device in player tablet; do
 done
 cp card before
 
+# A names file holds them all, and gives the same card.
+"$PROGRAM" names guide names.txt --player-only '*.MP3' --tablet-only '*.JPG' > added
+test "$(wc -l < added)" = 250000
+build --names names.txt > report
+cmp card before
+
 refused() {
   message="the $1 would have $2 entries (files and folders), and the limit is 250,000"
   shift 2
@@ -35,6 +41,7 @@ refused() {
 
 touch guide/2.MP3
 refused player 250,001
+refused player 250,001 --names names.txt
 
 # No size would do, so none is suggested.
 mv guide/2.MP3 guide/2.JPG
