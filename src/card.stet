@@ -90,6 +90,14 @@ pub spec fn points_to(
     })
 }
 
+// Whether each of the player's entries is in its own folder, under the name that the file gives it.
+pub spec fn follows(entries: [Entry], file: NamesFile) -> Bool {
+  entries.size >= 1 and entries[0].source == "" and every i in 1..entries.size {
+    directory.is_in_its_folder(:player, entries, i)
+      and file.names.get(entries[i].wish()) == entries[i].name
+  }
+}
+
 pub type Refusal =
   | file_too_large(Text)
   | too_many_entries(Device, count: Size)
@@ -151,6 +159,9 @@ pub fn plan(take files: List<Scanned>, size: CardSize?, chosen: NamesFile? = non
     }
   }
 
+  // With a names file, each of the player's entries has the name on its line.
+  claim if succeeds and chosen is some(file) { follows(result.player.entries, file) }
+
   claim if succeeds and size is some(wanted) { result.layout.size == wanted }
 
   // A refusal has its reason.
@@ -160,6 +171,13 @@ pub fn plan(take files: List<Scanned>, size: CardSize?, chosen: NamesFile? = non
   claim if fails :too_many_entries(device, count) {
     count == entries_for(device, contents.merge(by_path(old files)).files, chosen).size - 1
       and count > 250_000
+  }
+
+  claim if fails :unnamed(count, _) {
+    player_entries = entries_for(:player, contents.merge(by_path(old files)).files, chosen)
+    chosen is some(file)
+      and count == player_entries[1..].count(entry => not file.names.has(entry.wish()))
+      and count > 0
   }
 
   for file in files {

@@ -33,12 +33,16 @@ pub fn plan(device: Device, files: [SourceFile], chosen: Map<Wish, Text> = Map()
   }
 
   // Each entry is in the folder that it belongs in.
+  claim result.size >= 1 and result[0].source == ""
   claim every i in 1..result.size { is_in_its_folder(device, result, i) }
+
+  // Each has the name that was chosen for it, or else one that wasn't chosen for any in its folder.
+  claim every i in 1..result.size { respects(device, chosen, result[i]) }
 
   meant = files.filter(file => file.audience.includes(device))
   content_of = Map.of(meant, file => (file.path, file.content))
   var members = group_by_folder(device, meant)
-  var reserved = reserved_by_folder(device, chosen)
+  reserved = reserved_by_folder(device, chosen)
 
   var entries: List<Entry> = [
     Entry { parent: 0, name: "", content: none, source: "", change: :kept, is_lifted: false },
@@ -47,7 +51,7 @@ pub fn plan(device: Device, files: [SourceFile], chosen: Map<Wish, Text> = Map()
   // The list is its own queue: each folder's entries go on its end, and are visited in their turn.
   var parent: Size = 0
   while parent < entries.size {
-    invariant entries.size >= 1
+    invariant entries.size >= 1 and entries[0].source == ""
     invariant every path: Text {
       files_at(entries, path) + waiting_at(members, path) == meant_at(files, device, path)
     }
@@ -58,6 +62,7 @@ pub fn plan(device: Device, files: [SourceFile], chosen: Map<Wish, Text> = Map()
 
     invariant is_grouped(device, members)
     invariant every i in 1..entries.size { is_in_its_folder(device, entries, i) }
+    invariant every i in 1..entries.size { respects(device, chosen, entries[i]) }
 
     // A folder that's still to be filled is in the queue, or in another that's still to be filled.
     invariant every folder, _ in members {
@@ -65,7 +70,7 @@ pub fn plan(device: Device, files: [SourceFile], chosen: Map<Wish, Text> = Map()
     }
 
     if members.swap_remove(entries[parent].source) is some(wishes) {
-      reserved_here = reserved.swap_remove(entries[parent].source) else Set()
+      reserved_here = reserved.get(entries[parent].source) else Set()
       add_folder(edit entries, device, parent, wishes, content_of, chosen, reserved_here)
     }
 
@@ -104,6 +109,13 @@ fn add_folder(
       and (entries[i].content is none or content_of.get(entries[i].source) == entries[i].content)
   }
 
+  claim every i in old entries.size..entries.size {
+    match chosen.get(entries[i].wish()) {
+      some(name) => entries[i].name == name
+      none => not reserved.has(entries[i].name)
+    }
+  }
+
   var named = names.assign_around(device, wishes, chosen, reserved)
   named.sort_by(entry => entry.name[..])
   for at, entry in named {
@@ -111,6 +123,7 @@ fn add_folder(
     invariant every i in old entries.size..entries.size {
       entries[i].parent == parent
         and entries[i].wish() == named[i - old entries.size].wish
+        and entries[i].name == named[i - old entries.size].name
         and (entries[i].content is none or content_of.get(entries[i].source) == entries[i].content)
     }
 
@@ -147,10 +160,19 @@ pub spec fn meant_at(files: [SourceFile], device: Device, path: Str) -> Int {
 
 pub fn Entry.wish(self) -> Wish { Wish { source: @source, is_folder: @content is none } }
 
-spec fn is_in_its_folder(device: Device, entries: [Entry], at: Int) -> Bool {
+pub spec fn is_in_its_folder(device: Device, entries: [Entry], at: Int) -> Bool {
   0 <= at < entries.size
     and entries[at].parent < at
     and is_folder_of(device, entries[entries[at].parent].source, entries[at].wish())
+}
+
+pub spec fn respects(device: Device, chosen: Map<Wish, Text>, entry: Entry) -> Bool {
+  match chosen.get(entry.wish()) {
+    some(name) => entry.name == name
+    none => every wish, name in chosen {
+      name != entry.name or folder_on_card(device, wish) != folder_on_card(device, entry.wish())
+    }
+  }
 }
 
 spec fn is_folder_of(device: Device, folder: Str, wish: Wish) -> Bool {
@@ -202,6 +224,10 @@ fn group_by_folder(device: Device, files: [SourceFile]) -> Map<Text, List<Wish>>
 
 // Returns the names that were chosen in each folder, even for entries that are gone.
 fn reserved_by_folder(device: Device, chosen: Map<Wish, Text>) -> Map<Text, Set<Text>> {
+  claim every wish, name in chosen {
+    result.get(folder_on_card(device, wish)) is some(in_folder) and in_folder.has(name)
+  }
+
   var reserved = Map<Text, Set<Text>>()
   for wish, name in chosen {
     reserved.get_or_insert(folder_on_card(device, wish), Set()).add(name)

@@ -34,8 +34,28 @@ pub fn assign_around(
   chosen: Map<Wish, Text>,
   reserved: Set<Text>,
 ) -> List<Named> uses nothing {
+  claim is_permutation(result.map(entry => entry.wish), old wishes)
+  claim every entry in result {
+    match chosen.get(entry.wish) {
+      some(name) => entry.name == name
+      none => not reserved.has(entry.name)
+    }
+  }
+
+  // With nothing chosen, all that's claimed of the rules holds here too.
+  claim if chosen.is_empty() { result == assign(device, old wishes, reserved) }
+
   var named = List<Named>(), others = List<Wish>()
-  for wish in take wishes {
+  for at, wish in take wishes {
+    invariant every each: Wish {
+      named.map(entry => entry.wish).count_of(each) + others.count_of(each)
+        == (old wishes)[..at].count_of(each)
+    }
+
+    invariant every entry in named { chosen.get(entry.wish) == entry.name }
+    invariant every other in others { not chosen.has(other) }
+    invariant if chosen.is_empty() { named.is_empty() and others == (old wishes)[..at] }
+
     if chosen.get(wish) is some(name) {
       change: Change = if name == wish.own_name() { :kept } else { :chosen }
       named.push(Named { wish, name, change })
@@ -90,7 +110,11 @@ pub fn assign(device: Device, take wishes: List<Wish>, reserved: Set<Text> = Set
   for at, wish in wishes {
     invariant every entry in named { taken.has(entry.name) }
     invariant named.size + left.size == at
-    invariant every entry in named { is_legal(device, entry.name) }
+    invariant every entry in named {
+      is_legal(device, entry.name) and not reserved.has(entry.name)
+    }
+
+    invariant every name in reserved { taken.has(name) }
     invariant every each: Wish {
       named.map(entry => entry.wish).count_of(each) + left.count_of(each)
         == wishes[..at].count_of(each)
@@ -125,7 +149,11 @@ pub fn assign(device: Device, take wishes: List<Wish>, reserved: Set<Text> = Set
   spec plain = named
   for at, wish in left {
     invariant plain.is_prefix_of(named)
-    invariant every entry in named { is_legal(device, entry.name) }
+    invariant every entry in named {
+      is_legal(device, entry.name) and not reserved.has(entry.name)
+    }
+
+    invariant every name in reserved { taken.has(name) }
     invariant named.map(entry => entry.wish) == plain.map(entry => entry.wish) + left[..at]
     invariant every entry in named { taken.has(entry.name) }
     invariant named.size + left.size == wishes.size + at

@@ -9,6 +9,19 @@ const byte_order_mark = "\u{feff}"
 
 // The name that each line gives, whether or not its path is still in the tree.
 pub type NamesFile { pub readonly names: Map<Wish, Text> }
+  claim every _, name in @names { names.is_legal(:player, name) }
+  claim has_no_clash(@names)
+
+// Whether no name is given twice in one of the player's folders.
+pub spec fn has_no_clash(chosen: Map<Wish, Text>) -> Bool {
+  every first, name in chosen {
+    every second, other_name in chosen {
+      first == second
+        or name != other_name
+        or directory.folder_on_card(:player, first) != directory.folder_on_card(:player, second)
+    }
+  }
+}
 
 pub type Problem =
   | malformed
@@ -41,6 +54,13 @@ pub fn parse(text: [u8]) -> NamesFile fails BadLine uses nothing {
   var chosen = Map<Wish, Text>()
   var line_of_path = Map<Wish, Size>(), line_of_name = Map<(Text, Text), Size>()
   for at, line in (text.strip_prefix(byte_order_mark) else text).lines() {
+    invariant every wish, name in chosen {
+      names.is_legal(:player, name)
+        and line_of_name.has((directory.folder_on_card(:player, wish), name))
+    }
+
+    invariant has_no_clash(chosen)
+
     if line.is_empty() or line.starts_with("#") { continue }
 
     number = at + 1
@@ -81,6 +101,8 @@ pub fn spelled_path(entry: Entry) -> Text {
 
 // Adds lines to a file's text, whose last line may have no ending.
 pub fn appended(text: [u8], lines: Str) -> List<u8> {
+  claim result.starts_with(text) and result.ends_with(lines)
+
   needs_ending = not lines.is_empty() and not text.is_empty() and not text.ends_with("\n")
   concat([text, if needs_ending { "\n" } else { "" }, lines])
 }

@@ -7,10 +7,12 @@ pub proof fn names_are_repeatable(
   relisted: List<Scanned>,
   size: CardSize?,
   other_size: CardSize?,
+  chosen: NamesFile?,
   device: Device,
 ) {
   require is_permutation(files, relisted), files.all_distinct(file => file.path)
-  claim if plan(files, size) returns card and plan(relisted, other_size) returns again {
+  claim if plan(files, size, chosen) returns card
+      and plan(relisted, other_size, chosen) returns again {
     card.view(device).entries == again.view(device).entries
   }
 
@@ -25,6 +27,62 @@ proof fn have_one_order(files: List<Scanned>, relisted: List<Scanned>) {
     // No two paths are the same, so there's only one sorted order.
     permutation_distinct(b, files, file => file.path)
     permutation_sorted(a, b, (x, y) => x.path < y.path)
+  }
+}
+
+// So long as a names file keeps its lines, a path on the player leads to the same path in the tree
+// on every card that's built with it, whatever the trees are.
+pub proof fn paths_keep_their_meaning(
+  files: List<Scanned>,
+  size: CardSize?,
+  chosen: NamesFile,
+  later_files: List<Scanned>,
+  later_size: CardSize?,
+  later_chosen: NamesFile,
+  i: Size,
+  j: Size,
+) {
+  require every wish, name in chosen.names { later_chosen.names.get(wish) == name }
+  claim if plan(files, size, chosen) returns card
+      and plan(later_files, later_size, later_chosen) returns later
+      and have_one_path(card.player.volume.records, i, later.player.volume.records, j) {
+    card.player.entries[i].wish() == later.player.entries[j].wish()
+  }
+
+  if plan(files, size, chosen) returns card
+      and plan(later_files, later_size, later_chosen) returns later
+      and have_one_path(card.player.volume.records, i, later.player.volume.records, j) {
+    have_one_source(card, i, later, j, later_chosen)
+  }
+}
+
+// Whether two records are reached from their roots by the same names.
+spec fn have_one_path(first: [Record], i: Int, second: [Record], j: Int) -> Bool {
+  claim if result { 0 <= i < first.size and 0 <= j < second.size }
+  decreases max(i, 0)
+
+  if not (0 <= i < first.size and 0 <= j < second.size) { return false }
+  if i == 0 or j == 0 { return i == j }
+  first[i].name == second[j].name
+    and first[i].parent < i
+    and have_one_path(first, first[i].parent, second, second[j].parent)
+}
+
+// The two folders are the same one of the tree's, and the file gives a name only once in that.
+proof fn have_one_source(card: Card, i: Size, later: Card, j: Size, file: NamesFile) {
+  require follows(card.player.entries, file), follows(later.player.entries, file)
+  require have_one_path(card.player.volume.records, i, later.player.volume.records, j)
+  claim card.player.entries[i].wish() == later.player.entries[j].wish()
+  decreases i
+
+  if i > 0 {
+    have_one_source(
+      card,
+      card.player.entries[i].parent,
+      later,
+      later.player.entries[j].parent,
+      file,
+    )
   }
 }
 
