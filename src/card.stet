@@ -241,6 +241,9 @@ pub fn Card.view(self, device: Device) -> read View {
 }
 
 fn entries_for(device: Device, files: [SourceFile], chosen: NamesFile?) -> List<Entry> {
+  // A names file only changes what the player sees.
+  claim if device is :tablet or chosen is none { result == directory.plan(device, files) }
+
   if device is :player and chosen is some(file) {
     directory.plan(device, files, file.names)
   } else {
