@@ -55,9 +55,10 @@ Every file goes to both devices, unless `--player-only` or `--tablet-only` names
 it. Those take patterns as in a .gitignore file, but without `!`, and can be repeated. Case matters,
 so `*.jpg` doesn't name `MAP.JPG`. The exit code is 1 for a failure, and 2 for a wrong command line.
 
-Short names are the same on every build of the same tree with the same options. **A changed tree can
-move them,** so that an old name plays another recording. Adding `Song 220 Thrush.wav` beside
-`Song 350 Thrush.wav` and `Song 600 Thrush.wav` gives 350's name to 220, and 600's to 350.
+Short names are the same on every build of the same tree with the same options. **Without a
+[names file](#choosing-and-keeping-the-players-names), a changed tree can move them,** so that an old
+name plays another recording. Adding `Song 220 Thrush.wav` beside `Song 350 Thrush.wav` and
+`Song 600 Thrush.wav` gives 350's name to 220, and 600's to 350.
 
 `check` tests both formats' tables, and the tablet's files against their checksums. WREN has no
 checksums for files, so a player's file only counts as checked if it's empty, or if a tablet's file
@@ -77,6 +78,52 @@ an earlier version.
 Files are streamed. On four cores, a guide of 10,000 recordings and 4 GB took 5 seconds and 19 MB of
 memory, where copying the finished card took 4 seconds.
 
+## Choosing and keeping the player's names
+A names file has a line for each of the player's files and folders. `names` starts one, or adds the
+lines that it lacks, and prints what it added. Give it the same patterns as `build`.
+```console
+$ ./twocard names guide names.txt --tablet-only '*.jpg'
+BEST.WAV = BEST.WAV
+EUROPE = Europe/
+TAWNY = Europe/Owls/Tawny/
+NICA~DLA.WAV = Europe/Owls/Tawny/Night call.wav
+```
+Edit names.txt to change `NICA~DLA.WAV` to `TAWNIGHT.WAV`, and build with it. Only the player's names
+change.
+```console
+$ ./twocard build guide card.img --tablet-only '*.jpg' --names names.txt
+...
+Renamed for the player (WREN): 3
+  Europe/ -> EUROPE/ (names file)
+  Europe/Owls/Tawny/ -> EUROPE/TAWNY/ (too deep, names file)
+  Europe/Owls/Tawny/Night call.wav -> EUROPE/TAWNY/TAWNIGHT.WAV (names file)
+...
+```
+Later there's a new recording, which by itself would get that very name. `build` refuses it until it
+has a line, and `names` gives it a name that's free.
+```console
+$ echo "kewick" > guide/Europe/Owls/Tawny/tawnight.wav
+$ ./twocard build guide card.img --tablet-only '*.jpg' --names names.txt
+twocard: the names file has no line for 1 of the player's entries, starting with Europe/Owls/Tawny/tawnight.wav (run `twocard names`)
+$ ./twocard names guide names.txt --tablet-only '*.jpg'
+TAWN~VQH.WAV = Europe/Owls/Tawny/tawnight.wav
+$ ./twocard build guide card.img --tablet-only '*.jpg' --names names.txt
+...
+$ ./twocard list card.img --as player
+12288  10  BEST.WAV
+12288  10  EUROPE/TAWNY/TAWNIGHT.WAV
+24576   7  EUROPE/TAWNY/TAWN~VQH.WAV
+```
+A line is a name, then ` = `, and then a path in the tree, spelled as in the report, with its escapes.
+A folder's path ends in `/`. Empty lines and lines that start with `#` are skipped, lines may end in
+CRLF, and their order doesn't matter. **Keep the line of a recording that you delete,** since it keeps
+that name from going to another. Keep the file outside the tree. It can't be the card.
+
+Both commands write nothing, and give the line's number, at the first line that has another form, a
+path that no tree could have, or a name that's not legal for the player, such as one in lower case.
+They do the same if it repeats a path, or a name in one of the player's folders after lifting, and
+then give the earlier line's number too. That goes for lines whose paths are gone as well.
+
 ## What's proved
 **The plan for a card,** whenever there is one. It starts from each file's path, devices, size and
 hashes, and files with the same size and hashes are taken to have the same bytes.
@@ -89,9 +136,10 @@ hashes, and files with the same size and hashes are taken to have the same bytes
   reader looks, in just the room that their bytes take, and no file is on them.
 - Each bitmap marks the units that FORMATS.md says, and no others. The reserved one alone covers all
   of the other device's units, so a device that clears its own bits still can't write over them.
-- Every name is legal, and no two in a folder are the same. A legal name is only lost to another
-  entry whose own name it is.
-- The same files get the same names, in whatever order they're listed and on a card of any size.
+- Every name is legal, and no two in a folder are the same. Without a names file, a legal name is
+  only lost to another entry whose own name it is.
+- The same files get the same names from the same names file, or from none, in whatever order they're
+  listed and on a card of any size.
 - The pieces that the card is written from, and that the report adds up, cover each byte just once.
   Each file or table is one piece, at its place, of its size and under its heading. What's called
   padding after it is the rest of its last unit, and nothing that's called free is in use.
@@ -99,6 +147,16 @@ hashes, and files with the same size and hashes are taken to have the same bytes
   the player, and is 4 GiB or more.
 - Neither device has more than 250,000 entries. A refusal for too many gives a device's true count,
   which is over that.
+
+**The names file,** from the names and paths that were read from it.
+- A file that's accepted has only legal names, and gives none twice in one of the player's folders.
+- On a card that's planned with it, each of the player's entries has the name on its line, and the
+  tablet's names are as without it. A refusal for missing lines gives their true count.
+- So long as it keeps its lines, a path on the player leads to the same path in the tree on every
+  card that's planned with it, whatever the trees are.
+- The name that's worked out for a new entry isn't one that the file gives in that folder, and the
+  text that lines are added to keeps all its bytes. That the longer text reads back as the old lines
+  and the new ones is only tested.
 
 **The tables' bytes.**
 - Each format's decoder gives back the very records and map that were encoded, from any card that
@@ -115,6 +173,7 @@ hashes, and files with the same size and hashes are taken to have the same bytes
   each of the player's is empty, has the offset and size of one of those, or is on the list of those
   not checked. That it catches damage, and how the list is printed, are only tested.
 - `build` changes the disk by one all-or-nothing save at most, and prints its report only after it.
+- `names` changes the disk by one all-or-nothing update at most, and prints its lines only after it.
 - `extract` makes no call that replaces a file, and removes nothing but its own unfinished one.
 
 ## Where the proofs stop
@@ -135,6 +194,11 @@ content's size and CRC-32C, as it's copied, are those that it had when it was ha
   a folder is lifted.
 - That the same tree gives the very same card, and that the player's names don't depend on the
   files' bytes or on the tablet's own files.
+- How a names file's lines are read, which are refused, and the order of those that `names` adds.
+- That `build` accepts what `names` wrote, that a new file gives the very same card as none, and that
+  an edited one moves nothing on the card.
+- That the names file isn't the card or inside the tree, that a kill, a power cut or a failing disk
+  leaves it as it was or with all its new lines, and that runs of `names` take turns.
 - That a tree which fits is built, that a refusal names a size that works, and that the player is
   named if both devices have too many entries.
 - The report's text and totals, that padding for alignment isn't called free, that the list of
