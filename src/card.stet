@@ -188,6 +188,15 @@ pub fn plan(take files: List<Scanned>, size: CardSize?, chosen: NamesFile? = non
 
   in_order = by_path(files)
   merged = contents.merge(in_order)
+
+  // Each listed file is one of those given, and points to its bytes. This shortens a long search.
+  prove every listed in merged.files {
+    any file in old files {
+      file.path == listed.path
+        and merged.contents.get(listed.content)?.fingerprint == file.fingerprint
+    }
+  }
+
   player = entries_for(:player, merged.files, chosen)
   tablet = entries_for(:tablet, merged.files, chosen)
 
