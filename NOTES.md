@@ -1,9 +1,10 @@
 # Notes
 
 ## Open questions
-- Should `names` refuse a tree that's too large for any card? The ticket only has it refuse links and
-  clashing patterns, so it names a tree with over 250,000 entries, or with a player's file of 4 GiB.
-  `build` then refuses that tree, as it does without a names file.
+- What should `--reuse` do when a namesake's name is taken in the new entry's folder on the player?
+  The ticket says that the entry gets that name, but that would break rules 5, 11 and 12. So it's named
+  as if it had no namesake, with no warning, and a later namesake isn't tried. That includes a deep
+  folder that moves within its top folder, since its old line still holds its name there.
 
 ## Rules that must always hold
 1. Each device sees every file that's meant for it, with the same bytes, and no other file.
@@ -25,6 +26,8 @@
     unedited one gives the very same card as none.
 13. If `names` fails or is stopped, the names file is as it was, or has all the new lines. `build`
     never writes it.
+14. The order of the names file's lines never changes which lines `names` adds.
+15. Without `--reuse`, no new entry takes its name from a namesake.
 
 ## Other rules
 - A file goes to both devices, unless `--player-only` or `--tablet-only` names it.
@@ -52,6 +55,14 @@
   a comment needn't be UTF-8. A line that repeats both a path and a name is refused for the path.
 - `names` ends its lines with LF, and first ends the file's last line if that has no ending. With
   nothing to add, it leaves the file alone. Two runs at once take turns. It reads no recording.
+- `names` doesn't refuse a tree that's too large for any card, since `build` does.
+- With `--reuse`, a new entry gets the name of its namesake: a line that was there before the run, has
+  no `~` in its name, and whose path has the very same last part, a file's for a file and a folder's
+  for a folder. Of several, it's the first by the bytes of its path as spelled, with a folder's `/`.
+- A name isn't reused in a folder of the player's where a line already gives it, even one whose path is
+  gone. If new entries would reuse one name in one folder, the order above says which does. The rest
+  are named by the rules, after all the reused names are taken, so a new `GROPPER.WAV` gets a tag if
+  its neighbor reuses that name.
 - The first entry without a line is the first that `names` would add. A file that's too large, or too
   many entries, is reported ahead of that, and a card that's too small after it.
 - The names file can't be a link that leads inside FOLDER, or be CARD under another name.
