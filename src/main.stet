@@ -46,6 +46,7 @@ data BuildOptions {
 data NamesOptions {
   player_only: List<Pattern>,  // keep these files or folders from the tablet
   tablet_only: List<Pattern>,  // keep these files or folders from the player
+  reuse: Bool,                 // give a new file or folder the name that FILE has for a namesake
 }
 
 data ReadOptions {
@@ -125,7 +126,7 @@ fn add_names(folder: Path, file: Path, options: NamesOptions) {
   var added = ""
   io.update(file, saved => {
     text = saved else []
-    added = names_file.parse(text).lines_to_add(files)
+    added = names_file.parse(text).lines_to_add(files, options.reuse)
     names_file.appended(text, added)
   })
 

@@ -191,7 +191,7 @@ fn is_tablet_character(c: Char) -> Bool {
   c is not '\u{0}'..='\u{1f}' | '/' | '\u{7f}' | '\u{10fe00}'..='\u{10ffff}'
 }
 
-fn Wish.own_name(self) -> Str {
+pub fn Wish.own_name(self) -> Str {
   claim not result.has('/') and @source.ends_with(result)
   claim result.size == @source.size or @source[@source.size - result.size - 1] == '/'
 

@@ -82,21 +82,79 @@ pub fn parse(text: [u8]) -> NamesFile fails BadLine uses nothing {
   NamesFile { names: chosen }
 }
 
-// Returns a line for each of the player's entries that has none, named by the rules.
-pub fn NamesFile.lines_to_add(self, files: [SourceFile]) -> Text uses nothing {
-  entries = directory.plan(:player, files, @names)
-  var lines = @unnamed(entries).map(entry => (spelled_path(entry), entry.name))
+// Returns a line for each of the player's entries that has none. It's named by the rules, unless
+// `reuse` gives it the name of a namesake.
+pub fn NamesFile.lines_to_add(self, files: [SourceFile], reuse: Bool = false) -> Text uses nothing {
+  var lines = @new_entries(files, reuse).map(entry => (spelled_path(entry.wish()), entry.name))
   lines.sort()
   lines.map(((path, name)) => "{name} = {path}\n").join("")
 }
+
+fn NamesFile.new_entries(self, files: [SourceFile], reuse: Bool) -> List<Entry> {
+  by_rules = @unnamed(directory.plan(:player, files, @names))
+  if not reuse { return by_rules }
+
+  // The others are named again, around the names that are reused.
+  longer = @with_reused(by_rules.map(entry => entry.wish()))
+  @unnamed(directory.plan(:player, files, longer.names))
+}
+
+// Adds a line for each new entry that has a namesake, unless that name is taken in its folder.
+fn NamesFile.with_reused(self, new: [Wish]) -> NamesFile {
+  namesakes = @first_namesakes()
+  var offers = new.filter_map(wish => {
+    namesake = try namesakes.get(last_part(wish))
+    Offer { wish, name: namesake.name }
+  })
+
+  offers.sort_by(offer => (offer.rank(), offer.wish.source.count("/"), offer.wish.source[..]))
+
+  var chosen = copy @names
+  var taken = Set.of(@names.map((wish, name) => (directory.folder_on_card(:player, wish), name)))
+  for offer in offers {
+    if taken.add((directory.folder_on_card(:player, offer.wish), offer.name)) {
+      chosen[offer.wish] = offer.name
+    }
+  }
+
+  NamesFile { names: chosen }
+}
+
+// A new entry, and its namesake's name.
+data Offer { wish: Wish, name: Text }
+
+// As in the rules, whoever has to change least chooses first.
+fn Offer.rank(self) -> Int {
+  own_name = @wish.own_name()
+  if own_name == @name { 0 } else if own_name.upper_ascii() == @name { 1 } else { 2 }
+}
+
+// `path` is as the line spells it.
+data Line { name: Text, path: Text }
+
+// Returns the line that's first by its path, of those with each last part and no `~` in their name.
+fn NamesFile.first_namesakes(self) -> Map<Wish, Line> {
+  var first = Map<Wish, Line>()
+  for wish, name in @names {
+    if name.has('~') { continue }
+
+    (part, path) = (last_part(wish), spelled_path(wish))
+    if first.get(part) is some(other) and other.path <= path { continue }
+    first[part] = Line { name, path }
+  }
+
+  first
+}
+
+fn last_part(wish: Wish) -> Wish { Wish { source: wish.own_name(), is_folder: wish.is_folder } }
 
 // Returns the entries that have no line. The first entry is the root, which needs none.
 pub fn NamesFile.unnamed(self, entries: [Entry]) -> List<Entry> {
   entries[1..].filter(entry => not @names.has(entry.wish()))
 }
 
-pub fn spelled_path(entry: Entry) -> Text {
-  spelling.printable(entry.source) + if entry.content is none { "/" } else { "" }
+pub fn spelled_path(wish: Wish) -> Text {
+  spelling.printable(wish.source) + if wish.is_folder { "/" } else { "" }
 }
 
 // Adds lines to a file's text, whose last line may have no ending.

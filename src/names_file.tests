@@ -118,7 +118,7 @@ fn after_names(text: [u8], tree: [Scanned]) -> List<u8> {
 // Returns each path on the player, and the path in the tree that it leads to.
 fn leads(planned: Card) -> List<(Text, Text)> {
   paths = planned.player.volume.paths()
-  List.filled_by(paths.size, i => (paths[i], spelled_path(planned.player.entries[i])))
+  List.filled_by(paths.size, i => (paths[i], spelled_path(planned.player.entries[i].wish())))
 }
 
 test "however the tree changes, a path on the player never leads to another path in the tree" (
@@ -157,7 +157,7 @@ test "a new file gives the same card as none, and an edited one changes only the
   edited_text = List.filled_by(paths.size, i => "{i} = {paths[i]}\n").join("")
   edited = card.plan(tree, none, parse(edited_text))
   for entry in edited.player.entries[1..] {
-    expect entry.name.to_int() == paths.find(spelled_path(entry))
+    expect entry.name.to_int() == paths.find(spelled_path(entry.wish()))
   }
 
   for planned in [unedited, edited] {
@@ -222,4 +222,51 @@ test "just the first repeat is refused, and names can add to any other file" (
   longer = parse(after_names(text, tree))
   expect parse(text).names.all((wish, name) => longer.names.get(wish) == name)
   _ = card.plan(tree, none, longer)
+}
+
+// Returns the lines that `names --reuse` adds, which the file has to be able to take.
+fn reusing(lines: [Str], paths: [Str]) -> List<Text> {
+  text = lines.join("\n")
+  added = parse(text).lines_to_add(for_both(paths), reuse: true)
+  expect refusal(appended(text, added)) is none
+  added.lines().map(line => copy line)
+}
+
+test "namesakes are in the order of their paths as spelled, with escapes and a folder's slash" {
+  expect reusing([`TAB = \u{9}/x`, "UPPER = A/x"], ["x"]) == ["UPPER = x"]
+  expect reusing(["TOP = Reed/", "BEDS = Reed beds/Reed/"], ["N/Reed/X"])
+    == ["N = N/", "BEDS = N/Reed/", "X = N/Reed/X"]
+}
+
+test "an entry that has a line keeps it, whatever its namesakes are called" {
+  expect reusing(["FIRST = a/x", "MINE = x"], ["x"]) == []
+}
+
+test "a name isn't reused in a folder where a line gives it, even one whose path is gone" {
+  lines = ["C = C/", "OWL = C/Barn", "OWL = A/Tawny", "STRIX = B/Tawny"]
+  expect reusing(lines, ["C/Tawny", "C/Barn"]) == ["TAWNY = C/Tawny"]
+  expect reusing(lines, ["C/Tawny"]) == ["TAWNY = C/Tawny"]
+}
+
+test "a lifted folder doesn't reuse a name beside its namesake, but its files do" {
+  lines = ["EU = EU/", "STRIX = EU/Owls/Tawny/", "NIGHT = EU/Owls/Tawny/Call"]
+  expect reusing(lines, ["EU/Woods/Tawny/Call"])
+    == ["TAWNY = EU/Woods/Tawny/", "NIGHT = EU/Woods/Tawny/Call"]
+}
+
+test "of new entries that would reuse one name, the one that changes least gets it" {
+  lines = ["OWL = a/Barn", "OWL = b/Tawny", "OWL = c/owl", "OWL = d/OWL"]
+  expect reusing(lines, ["Tawny", "Barn"]) == ["OWL = Barn", "TAWNY = Tawny"]
+  expect reusing(lines, ["Barn", "owl"]) == ["BARN = Barn", "OWL = owl"]
+  expect reusing(["OWL = a/OWl", "OWL = b/OWL"], ["OWl", "OWL"]).has("OWL = OWL")
+}
+
+test "of lifted folders that would reuse one name, the shallowest gets it" {
+  expect reusing(["EU = EU/", "SONGS = Calls/"], ["EU/A/Calls/X", "EU/Calls/X"])
+    == ["CALLS = EU/A/Calls/", "X = EU/A/Calls/X", "SONGS = EU/Calls/", "X = EU/Calls/X"]
+}
+
+test "a reused name is taken before the rules name the others, and frees the entry's own" {
+  expect reusing(["HOOT.WAV = a/Tawny"], ["HOOT.WAV", "Tawny", "tawny"])
+    == ["HOOT~UOP.WAV = HOOT.WAV", "HOOT.WAV = Tawny", "TAWNY = tawny"]
 }
