@@ -918,3 +918,10 @@ test "a namesake has the same case, extension and kind, but needn't have the sam
     expect_to_add("--reuse", text, added)
   })
 }
+
+test "two runs that would reuse one name in one folder take turns" with scenarios {
+  with_tool(() => {
+    write_file("names.txt", "CALL.WAV = Marsh/BEST.WAV\nCALL.WAV = Fen/a.wav\n")
+    check_concurrent("names in names.txt --reuse", "names other names.txt --reuse")
+  })
+}

@@ -1,3 +1,4 @@
+import random
 import ./card { Card }
 import ./contents { Fingerprint, Scanned }
 import ./device { Audience }
@@ -111,8 +112,8 @@ fn change_tree(edit tree: List<Scanned>, path: Str, audience: Audience?) {
 }
 
 // What the `names` command makes of a file's text.
-fn after_names(text: [u8], tree: [Scanned]) -> List<u8> {
-  appended(text, parse(text).lines_to_add(contents.merge(tree).files))
+fn after_names(text: [u8], tree: [Scanned], reuse: Bool = false) -> List<u8> {
+  appended(text, parse(text).lines_to_add(contents.merge(tree).files, reuse))
 }
 
 // Returns each path on the player, and the path in the tree that it leads to.
@@ -124,10 +125,11 @@ fn leads(planned: Card) -> List<(Text, Text)> {
 test "however the tree changes, a path on the player never leads to another path in the tree" (
   changes: List<(DrawnPath, Audience?, Bool)>,
 ) {
+  reuse = each(false, true)
   var tree = List<Scanned>(), text = List<u8>(), ever = Map<Text, Text>()
   for (path, audience, runs_names) in changes {
     change_tree(edit tree, path.text(), audience)
-    if runs_names { text = after_names(text, tree) }
+    if runs_names { text = after_names(text, tree, reuse) }
 
     planned = card.plan(tree, none, parse(text)) catch :unnamed(_, _) {
       expect not runs_names
@@ -148,7 +150,8 @@ test "a new file gives the same card as none, and an edited one changes only the
 ) {
   var tree = List<Scanned>()
   for (path, audience) in changes { change_tree(edit tree, path.text(), audience) }
-  text = after_names("", tree).into_text() else panic("names wrote something else than UTF-8")
+  text = after_names("", tree, reuse: each(false, true)).into_text()
+    else panic("names wrote something else than UTF-8")
   (plain, unedited) = (card.plan(tree, none), card.plan(tree, none, parse(text)))
   expect unedited.player.volume == plain.player.volume
 
@@ -219,7 +222,7 @@ test "just the first repeat is refused, and names can add to any other file" (
 
   var tree = List<Scanned>()
   for path in changes { change_tree(edit tree, path.text(), :both) }
-  longer = parse(after_names(text, tree))
+  longer = parse(after_names(text, tree, reuse: each(false, true)))
   expect parse(text).names.all((wish, name) => longer.names.get(wish) == name)
   _ = card.plan(tree, none, longer)
 }
@@ -269,4 +272,68 @@ test "of lifted folders that would reuse one name, the shallowest gets it" {
 test "a reused name is taken before the rules name the others, and frees the entry's own" {
   expect reusing(["HOOT.WAV = a/Tawny"], ["HOOT.WAV", "Tawny", "tawny"])
     == ["HOOT~UOP.WAV = HOOT.WAV", "HOOT.WAV = Tawny", "TAWNY = tawny"]
+}
+
+// Returns a file's lines and a tree, from so few parts and names that they're full of namesakes and
+// of clashes. `a b/` is before `a/`, and a line break is before `A` only until it's escaped.
+fn crowded_guide(seed: u64) -> (List<Text>, List<SourceFile>) {
+  var rng = random.new(seed), lines = List<Text>(), tree = List<Scanned>()
+  (parts, given): (List<Text>, List<Text>) = (["A", "a", "a b", "\n"], ["A", "B", "C", "A~1"])
+  for _ in 0..rng.below(60) {
+    path = List.filled_by(1 + rng.below(4), _ => parts[rng.below(4)]).join("/")
+    if rng.below(2) == 0 {
+      change_tree(edit tree, path, :both)
+    } else {
+      lines.push("{given[rng.below(4)]} = {spelling.printable(path)}{"/".repeat(rng.below(2))}")
+      if refusal(lines.join("\n")) is not none { _ = lines.pop() }
+    }
+  }
+
+  (lines, contents.merge(tree).files)
+}
+
+fn name_on(line: Str) -> Str { line.cut_text(" = ").0 }
+fn path_on(line: Str) -> Str { line.cut_text(" = ").1 else panic("can't read {line}") }
+
+// The last part as it's spelled, with its slash if it's a folder's.
+fn ending_of(path: Str) -> Str { path[(path.trim_suffix("/").find_last('/') else -1) + 1..] }
+
+// The ticket's rule, on the lines' text.
+fn name_of_namesake(lines: [Text], path: Str) -> Text? {
+  namesakes =
+    lines.filter(line => ending_of(path_on(line)) == ending_of(path) and not name_on(line).has('~'))
+  copy name_on(try namesakes.min_by(line => path_on(line)))
+}
+
+test "a new entry gets its namesake's name unless it's taken, and the rules name the rest" (
+  seed: u64,
+) {
+  (lines, files) = crowded_guide(seed)
+  before = parse(lines.join("\n"))
+  added = before.lines_to_add(files, reuse: true).lines().map(line => copy line)
+  expect added.map(line => path_on(line))
+    == before.lines_to_add(files).lines().map(line => path_on(line))
+  expect refusal((lines + added).join("\n")) is none
+
+  reused = added.filter(line => name_of_namesake(lines, path_on(line)) == name_on(line))
+  others = added.filter(line => not reused.has(line))
+  with_reused = (lines + reused).join("\n")
+  expect parse(with_reused).lines_to_add(files) == others.map(line => "{line}\n").join("")
+
+  for line in others {
+    if name_of_namesake(lines, path_on(line)) is some(name) {
+      expect refusal("{with_reused}\n{name} = {path_on(line)}") is some((_, :repeated_name(_)))
+    }
+  }
+}
+
+test "the order of the file's lines, or of the tree's, never changes what names adds" (seed: u64) {
+  reuse = each(false, true)
+  var (lines, files) = crowded_guide(seed)
+  added = parse(lines.join("\n")).lines_to_add(files, reuse)
+
+  var rng = random.new(seed)
+  rng.shuffle(edit lines)
+  rng.shuffle(edit files)
+  expect parse(lines.join("\n")).lines_to_add(files, reuse) == added
 }
