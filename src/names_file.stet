@@ -91,6 +91,13 @@ pub fn NamesFile.lines_to_add(self, files: [SourceFile], reuse: Bool = false) ->
 }
 
 fn NamesFile.new_entries(self, files: [SourceFile], reuse: Bool) -> List<Entry> {
+  // No new entry gets a name that the file gives in its folder, so no old name plays another bird.
+  claim every entry in result {
+    not @names.has(entry.wish()) and directory.respects(:player, @names, entry)
+  }
+
+  claim if not reuse { result == @unnamed(directory.plan(:player, files, @names)) }
+
   by_rules = @unnamed(directory.plan(:player, files, @names))
   if not reuse { return by_rules }
 
@@ -101,6 +108,80 @@ fn NamesFile.new_entries(self, files: [SourceFile], reuse: Bool) -> List<Entry> 
 
 // Adds a line for each new entry that has a namesake, unless that name is taken in its folder.
 fn NamesFile.with_reused(self, new: [Wish]) -> NamesFile {
+  proved require every wish in new { not @names.has(wish) }
+  claim every wish, name in @names { result.names.get(wish) == name }
+
+  // A line that's added is for a new entry, and has the name of its first namesake.
+  claim every wish, name in result.names {
+    @names.has(wish) or (new.has(wish) and is_offered(@names, wish, name))
+  }
+
+  // That name is always given in the entry's folder, so the entry only loses it to another.
+  claim every wish in new {
+    if has_namesake(@names, wish) {
+      any holder, name in result.names {
+        is_offered(@names, wish, name)
+          and directory.folder_on_card(:player, holder) == directory.folder_on_card(:player, wish)
+      }
+    }
+  }
+
+  offers = @offers_for(new)
+  var chosen = copy @names
+  var taken = Set.of(@names.map((wish, name) => (directory.folder_on_card(:player, wish), name)))
+  for at, offer in offers {
+    invariant every wish, name in chosen {
+      names.is_legal(:player, name) and taken.has((directory.folder_on_card(:player, wish), name))
+    }
+
+    invariant has_no_clash(chosen)
+    invariant every wish, name in @names { chosen.get(wish) == name }
+    invariant every wish, name in chosen { @names.has(wish) or offers.has(Offer { wish, name }) }
+    invariant every place in taken {
+      any wish, name in chosen { place == (directory.folder_on_card(:player, wish), name) }
+    }
+
+    invariant every done in offers[..at] {
+      taken.has((directory.folder_on_card(:player, done.wish), done.name))
+    }
+
+    if taken.add((directory.folder_on_card(:player, offer.wish), offer.name)) {
+      chosen[offer.wish] = offer.name
+    }
+  }
+
+  NamesFile { names: chosen }
+}
+
+// Whether this is the name of the entry's namesake whose path is first.
+spec fn is_offered(chosen: Map<Wish, Text>, wish: Wish, name: Str) -> Bool {
+  any line, given in chosen {
+    given == name and is_namesake(line, given, wish) and every other, other_name in chosen {
+      if is_namesake(other, other_name, wish) { spelled_path(line) <= spelled_path(other) }
+    }
+  }
+}
+
+spec fn has_namesake(chosen: Map<Wish, Text>, wish: Wish) -> Bool {
+  any line, name in chosen { is_namesake(line, name, wish) }
+}
+
+spec fn is_namesake(line: Wish, name: Str, wish: Wish) -> Bool {
+  line.own_name() == wish.own_name() and line.is_folder == wish.is_folder and not name.has('~')
+}
+
+// Returns an offer for each new entry that has a namesake, in the order in which they choose.
+fn NamesFile.offers_for(self, new: [Wish]) -> List<Offer> {
+  claim every offer in result {
+    new.has(offer.wish) and is_offered(@names, offer.wish, offer.name)
+  }
+
+  claim every wish in new {
+    if has_namesake(@names, wish) {
+      any offer in result { offer.wish == wish }
+    }
+  }
+
   namesakes = @first_namesakes()
   var offers = new.filter_map(wish => {
     namesake = try namesakes.get(last_part(wish))
@@ -108,16 +189,7 @@ fn NamesFile.with_reused(self, new: [Wish]) -> NamesFile {
   })
 
   offers.sort_by(offer => (offer.rank(), offer.wish.source.count("/"), offer.wish.source[..]))
-
-  var chosen = copy @names
-  var taken = Set.of(@names.map((wish, name) => (directory.folder_on_card(:player, wish), name)))
-  for offer in offers {
-    if taken.add((directory.folder_on_card(:player, offer.wish), offer.name)) {
-      chosen[offer.wish] = offer.name
-    }
-  }
-
-  NamesFile { names: chosen }
+  offers
 }
 
 // A new entry, and its namesake's name.
@@ -134,6 +206,19 @@ data Line { name: Text, path: Text }
 
 // Returns the line that's first by its path, of those with each last part and no `~` in their name.
 fn NamesFile.first_namesakes(self) -> Map<Wish, Line> {
+  claim every wish, name in @names {
+    name.has('~') or (result.get(last_part(wish)) is some(line) and line.path <= spelled_path(wish))
+  }
+
+  claim every part, line in result {
+    any wish, name in @names {
+      last_part(wish) == part
+        and not name.has('~')
+        and line.name == name
+        and line.path == spelled_path(wish)
+    }
+  }
+
   var first = Map<Wish, Line>()
   for wish, name in @names {
     if name.has('~') { continue }
