@@ -28,6 +28,11 @@ test "$(wc -l < added)" = 250000
 build --names names.txt > report
 cmp card before
 
+# They were all renamed while they were in another folder, and each gets that name back.
+sed 's|^|N|; s| = | = old/|' names.txt > moved.txt
+"$PROGRAM" names guide moved.txt --reuse --player-only '*.MP3' --tablet-only '*.JPG' > added
+sed 's|^|N|' names.txt | cmp - added
+
 refused() {
   message="the $1 would have $2 entries (files and folders), and the limit is 250,000"
   shift 2
