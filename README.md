@@ -124,6 +124,27 @@ path that no tree could have, or a name that's not legal for the player, such as
 They do the same if it repeats a path, or a name in one of the player's folders after lifting, and
 then give the earlier line's number too. That goes for lines whose paths are gone as well.
 
+### Reusing a name for a copied or moved recording
+With `--reuse`, `names` gives a new file or folder the name that the file already has for a namesake,
+so the edit above needn't be made again for the next trip.
+```console
+$ mkdir guide/Wales && cp "guide/Europe/Owls/Tawny/Night call.wav" guide/Wales
+$ ./twocard names guide names.txt --tablet-only '*.jpg' --reuse
+WALES = Wales/
+TAWNIGHT.WAV = Wales/Night call.wav
+```
+A namesake is a line whose path has exactly the same last part, in the same case and with the same
+extension. A file only matches a file's line, and a folder a folder's. A line counts even if its path
+is gone, but not if its name has a `~`, or if this run added it. Of several, the one whose path, as
+spelled, is first in byte order is taken. `build` doesn't take the option.
+
+**The recordings' bytes aren't compared,** so two birds' files that are both called `Night call.wav`
+are namesakes, and a nightjar's would be named `TAWNIGHT.WAV` too. Read the lines that are printed.
+
+A name is never given twice in one of the player's folders. If a line already gives it there, even one
+whose path is gone, or if another new entry reuses it there first, the entry is named as if it had no
+namesake.
+
 ## What's proved
 **The plan for a card,** whenever there is one. It starts from each file's path, devices, size and
 hashes, and files with the same size and hashes are taken to have the same bytes.
@@ -154,9 +175,12 @@ hashes, and files with the same size and hashes are taken to have the same bytes
   tablet's names are as without it. A refusal for missing lines gives their true count.
 - So long as it keeps its lines, a path on the player leads to the same path in the tree on every
   card that's planned with it, whatever the trees are.
-- The name that's worked out for a new entry isn't one that the file gives in that folder, and the
-  text that lines are added to keeps all its bytes. That the longer text reads back as the old lines
-  and the new ones is only tested.
+- With or without `--reuse`, the name that's worked out for a new entry isn't one that the file gives
+  in that folder, and the text that lines are added to keeps all its bytes. That the longer text reads
+  back as the old lines and the new ones is only tested.
+- Given the new entries, `--reuse` picks for each only the name of its namesake that's first by path,
+  and always picks it unless another line or new entry has it in that folder. It picks no name twice
+  in a folder. Finding the new entries, and that their lines get the picked names, are only tested.
 
 **The tables' bytes.**
 - Each format's decoder gives back the very records and map that were encoded, from any card that
@@ -180,7 +204,8 @@ hashes, and files with the same size and hashes are taken to have the same bytes
 - They don't reach the files' bytes. Listing and hashing the tree, writing the pieces in turn, and
   reading the card's file are only tested.
 - They don't say that planning ends, or that a tree which would fit is never refused as too large.
-- They use the code's own rules for which names are legal, and where a folder that's too deep goes.
+- They use the code's own rules for which names are legal, where a folder that's too deep goes, and
+  how a path is spelled.
 - They bound the tables that are read, but not a command's memory as a whole, which is measured.
 
 ## What's checked on every build
@@ -195,6 +220,8 @@ content's size and CRC-32C, as it's copied, are those that it had when it was ha
 - That the same tree gives the very same card, and that the player's names don't depend on the
   files' bytes or on the tablet's own files.
 - How a names file's lines are read, which are refused, and the order of those that `names` adds.
+- That the order of its lines doesn't change what `names` adds, which of two new entries reuses a name
+  that both want, and that the rest are named by the rules.
 - That `build` accepts what `names` wrote, that a new file gives the very same card as none, and that
   an edited one moves nothing on the card.
 - That the names file isn't the card or inside the tree, that a kill, a power cut or a failing disk
