@@ -27,7 +27,6 @@
 13. If `names` fails or is stopped, the names file is as it was, or has all the new lines. `build`
     never writes it.
 14. The order of the names file's lines never changes which lines `names` adds.
-15. Without `--reuse`, no new entry takes its name from a namesake.
 
 ## Other rules
 - A file goes to both devices, unless `--player-only` or `--tablet-only` names it.
