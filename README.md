@@ -150,22 +150,22 @@ namesake.
 hashes, and files with the same size and hashes are taken to have the same bytes.
 - Each device has exactly one entry for each file that's meant for it, in that file's own folder,
   and none for any other file. The entry's record points to the place for that file's bytes.
-- Each content has one place, or none if it's empty. Files with the same bytes share it, on either
-  device, and files with different bytes don't overlap.
+- Files with the same bytes share one place, on either device, and files with different bytes don't
+  overlap. An empty file takes no room.
 - Nothing in the layout overlaps, even in the unused end of a cluster or a block. Everything is on
   the card, and starts on a boundary of each device that uses it. Each format's tables are where its
   reader looks, in just the room that their bytes take, and no file is on them.
-- Each bitmap marks the units that FORMATS.md says, and no others. The reserved one alone covers all
-  of the other device's units, so a device that clears its own bits still can't write over them.
-- Every name is legal, and no two in a folder are the same. Without a names file, a legal name is
-  only lost to another entry whose own name it is.
+- Each format's map marks just the space that the plan gives that device as its own, and the other's
+  as reserved. So neither takes the other's files for free space, even after deleting a shared one.
+- Given one folder's entries, the naming rules give each a legal name, and no two the same. Without
+  a names file, an entry whose name is already legal keeps it, unless another with that very name
+  does. That the card gets those names is only tested.
 - The same files get the same names from the same names file, or from none, in whatever order they're
   listed and on a card of any size.
-- The pieces that the card is written from, and that the report adds up, cover each byte just once.
-  Each file or table is one piece, at its place, of its size and under its heading. What's called
-  padding after it is the rest of its last unit, and nothing that's called free is in use.
-- A card has the size that was asked for. A file is refused as too large just when it's meant for
-  the player, and is 4 GiB or more.
+- The card is written, and the report is added up, from one list that covers each byte just once.
+  It has each file and table at its place and with its size, and calls nothing free that's in use.
+- A card has the size that was asked for. A file is refused for its own size just when it's meant
+  for the player, and is 4 GiB or more.
 - Neither device has more than 250,000 entries. A refusal for too many gives a device's true count,
   which is over that.
 
@@ -175,12 +175,12 @@ hashes, and files with the same size and hashes are taken to have the same bytes
   tablet's names are as without it. A refusal for missing lines gives their true count.
 - So long as it keeps its lines, a path on the player leads to the same path in the tree on every
   card that's planned with it, whatever the trees are.
-- With or without `--reuse`, the name that's worked out for a new entry isn't one that the file gives
-  in that folder, and the text that lines are added to keeps all its bytes. That the longer text reads
-  back as the old lines and the new ones is only tested.
-- Given the new entries, `--reuse` picks for each only the name of its namesake that's first by path,
-  and always picks it unless another line or new entry has it in that folder. It picks no name twice
-  in a folder. Finding the new entries, and that their lines get the picked names, are only tested.
+- The name that's picked for a new entry is never one that the file already gives in that folder,
+  with or without `--reuse`. Adding lines leaves the old text as it was.
+- `--reuse` picks the name of a new entry's first namesake by path, unless a line or another new entry
+  has it in that folder. It never picks another namesake's, or one name twice in a folder.
+
+Finding the new entries, and writing the picked names on lines that read back, are only tested.
 
 **The tables' bytes.**
 - Each format's decoder gives back the very records and map that were encoded, from any card that
@@ -191,26 +191,33 @@ hashes, and files with the same size and hashes are taken to have the same bytes
 - Whatever a header or a label says, no read of a card's tables asks for more than 185 MB.
 
 **The commands.**
-- `check`'s comparison of the two formats only passes if every file is in units that its device owns
+- `check`'s comparison of the two formats only passes if every file is in space that its device owns
   and that the other reserves.
-- `check` only passes once each of the tablet's files has been through the test of its checksum, and
-  each of the player's is empty, has the offset and size of one of those, or is on the list of those
-  not checked. That it catches damage, and how the list is printed, are only tested.
+- `check` skips no file without listing it. It tests each of the tablet's against its checksum. Each
+  of the player's is empty, has the offset and size of one of those, or is listed as not checked.
+  That the test catches damage, and how the list is printed, are only tested.
 - `build` changes the disk by one all-or-nothing save at most, and prints its report only after it.
 - `names` changes the disk by one all-or-nothing update at most, and prints its lines only after it.
 - `extract` makes no call that replaces a file, and removes nothing but its own unfinished one.
 
 ## Where the proofs stop
-- They don't reach the files' bytes. Listing and hashing the tree, writing the pieces in turn, and
-  reading the card's file are only tested.
-- They don't say that planning ends, or that a tree which would fit is never refused as too large.
+- They don't reach the files' bytes. Listing and hashing the tree, and writing and reading the
+  card's file, are only tested.
+- They don't reach the command line. That the size, the patterns and the names file that you give are
+  the ones that are used is only tested.
+- They don't say that planning ends, or that a tree which would fit is never refused for lack of room.
+- They don't rule out wasted space. That a file gets no more padding than it needs, and that one
+  device's file isn't given space on both and reported as "for both", are only tested.
 - They use the code's own rules for which names are legal, where a folder that's too deep goes, and
   how a path is spelled.
 - They bound the tables that are read, but not a command's memory as a whole, which is measured.
+- They rely on the disk for an all-or-nothing save. On one with no journal, such as FAT or exFAT, a
+  power cut during a save can lose both the old file and the new.
 
 ## What's checked on every build
-Each directory is sorted and within its depth, or else the build stops before it writes. Each
-content's size and CRC-32C, as it's copied, are those that it had when it was hashed.
+Every name on the card is legal, no two in a folder are the same, and each directory is sorted and
+within its depth, or else the build stops before it writes. Each recording's size and CRC-32C, as
+it's copied, are those that it had when it was hashed.
 
 ## What's only tested
 - That each device reads back exactly its files, with the same bytes, from a card that was really
