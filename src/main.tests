@@ -925,3 +925,17 @@ test "two runs that would reuse one name in one folder take turns" with scenario
     check_concurrent("names in names.txt --reuse", "names other names.txt --reuse")
   })
 }
+
+fn not_a_card(path: Str) -> CommandResult {
+  failure("\"{path}\": this file isn't a card, so it won't be replaced")
+}
+
+test "build typed for names leaves the names file alone" with scenarios {
+  with_tool(() => {
+    text = "OWLS = Owls/\nHOOT.WAV = Owls/Night call.wav \n"
+    write_file("g/Owls/Night call.wav", "twit twoo\n")
+    write_file("names.txt", text)
+    expect run_command("build g names.txt") == not_a_card("names.txt")
+    expect read_file("names.txt") == text
+  })
+}
