@@ -1,5 +1,6 @@
 // These tests run the real main on a simulated machine.
 import crc
+import sim
 import tasks
 import ./device { Audience }
 import ./samples { NearBoundary }
@@ -937,5 +938,58 @@ test "build typed for names leaves the names file alone" with scenarios {
     write_file("names.txt", text)
     expect run_command("build g names.txt") == not_a_card("names.txt")
     expect read_file("names.txt") == text
+  })
+}
+
+// How many of a card's first eight bytes a file starts with.
+type MagicSize = Int where 0 <= it <= 8
+
+test "build replaces a file just if it's empty or starts as a card does" (
+  size: MagicSize,
+  rest: List<u8>,
+  is_linked: Bool,
+) with scenarios {
+  set_time_limit(120s)
+  before = concat(["WRENFS01"[..size], rest])
+  with_tool(() => {
+    expect run_command("build other wanted").exit_code == 0
+    write_file("old", before)
+    main_host().run_function(() => file_details.make_symlink("old", "link"))
+    path = if is_linked { "link" } else { "old" }
+
+    result = run_command("build other {path}")
+    if before.is_empty() or before.starts_with("WRENFS01") {
+      expect result.exit_code == 0 and card_bytes("old") == card_bytes("wanted")
+    } else {
+      expect result == not_a_card(path) and card_bytes("old") == before
+    }
+  })
+}
+
+test "build keeps a file that's saved in the card's place while the card is being made"
+    with scenarios {
+  set_time_limit(120s)
+  (has_old_card, operation) = (each(false, true), each(1..=60))
+  with_tool(() => {
+    expect run_command("build other wanted").exit_code == 0
+    if has_old_card { expect run_command("build in card").exit_code == 0 }
+
+    (result, was_written) = sim.pause_at_file_operation(
+      operation,
+      1m,
+      () => run_command("build other card"),
+      _ => {
+        is_written =
+          [unfinished_save, "card"].any(path => read_file_bytes(path) == card_bytes("wanted"))
+        write_file("card", "CUCKOO = a.wav\n")
+        is_written
+      },
+    )
+
+    if operation == 60 { expect was_written is none }  // So no operation was left out.
+    if was_written == false {
+      expect result == not_a_card("card") and read_file("card") == "CUCKOO = a.wav\n"
+      expect read_file_bytes(unfinished_save) is none
+    }
   })
 }
