@@ -27,6 +27,7 @@
 13. If `names` fails or is stopped, the names file is as it was, or has all the new lines. `build`
     never writes it.
 14. The order of the names file's lines never changes which lines `names` adds.
+15. `build` never replaces a file that has bytes and isn't a card.
 
 ## Other rules
 - A file goes to both devices, unless `--player-only` or `--tablet-only` names it.
@@ -71,8 +72,8 @@
   tree with too many is refused for that, whatever `--size` is, and the player is named first.
 - A file that matches both `--player-only` and `--tablet-only` stops the build, and so does one of
   4 GiB or more that's meant for the player. A pattern that matches nothing gets a warning.
-- `build` replaces whatever file CARD names, but CARD can't be inside FOLDER, or be a link that
-  leads there. The report is printed after the card is saved.
+- CARD can't be inside FOLDER, or be a link that leads there. That, and a fault in the names file, are
+  reported ahead of a CARD that isn't a card. The report is printed after the card is saved.
 - Ctrl-C, SIGTERM or SIGHUP stops a command and removes the file that it was writing. A second
   Ctrl-C, a kill or a power cut may leave that as a hidden file. Building that card again removes it.
 - Without `--size`, a card is as large as its layout needs.

@@ -1,6 +1,7 @@
 // The command line.
 import cli
 import error
+import file_changes
 import file_details
 import io
 import settings
@@ -83,9 +84,20 @@ SizeOption is FromText {
 
 fn build(folder: Path, card_path: Path, options: BuildOptions) {
   // Its only change to the disk is one all-or-nothing save, and no report is printed without that.
-  claim never uses files except [files.read, io.save_with]
-  claim io.save_with.calls.size <= 1
-  claim before io.write_stdout(_) { io.save_with returned _ }
+  claim never uses files except [
+    files.read,
+    io.save_with,
+    file_changes.save_by_writer,
+    file_changes.Writer.add,
+    file_changes.Writer.sync,
+  ]
+  claim io.save_with.calls.size + file_changes.save_by_writer.calls.size <= 1
+  claim before io.write_stdout(_) {
+    io.save_with returned _ or file_changes.save_by_writer returned _
+  }
+
+  // No recording is read for a card that mustn't be saved.
+  claim before source.scan(_, _, _) { image.check_replaceable returned _ }
 
   tree = io.Folder.open_to_read(folder)
   if would_save_within(card_path, folder) {
@@ -93,6 +105,8 @@ fn build(folder: Path, card_path: Path, options: BuildOptions) {
   }
 
   chosen = options.names.map(file => read_names(file.path(), folder, card_path))
+  image.check_replaceable(card_path)
+
   paths = source.list(tree)
   selection = Selection { player_only: options.player_only, tablet_only: options.tablet_only }
   warn_of_unused_patterns(selection, paths)

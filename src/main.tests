@@ -386,9 +386,9 @@ test "check gives each name of an unchecked copy a line, in the order of a listi
 
 test "a check that fails prints nothing but its error" with scenarios {
   with_tool(() => {
-    write_file("card", "x".repeat(4096))
-    expect run_command("check card")
-      == failure(`"card": the tablet can't read this card: its tables weren't found`)
+    write_file("blank", "x".repeat(4096))
+    expect run_command("check blank")
+      == failure(`"blank": the tablet can't read this card: its tables weren't found`)
 
     expect run_command("build in card --player-only *.jpg").exit_code == 0
     var bytes = card_bytes()

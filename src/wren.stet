@@ -9,7 +9,7 @@ import ./names
 import ./unit_map
 import ./volume { Damage, File, Record, Volume }
 
-const magic = "WRENFS01"
+pub const magic = "WRENFS01"
 const cluster_size = Device.player.unit_size
 const header_size = 24
 const record_size = 20

@@ -7,7 +7,7 @@ import time
 
 os.makedirs("guide")
 os.makedirs("cards")
-for path, text in [("guide/hoot.wav", "hoot"), ("cards/card", "the old card")]:
+for path, text in [("guide/hoot.wav", "hoot"), ("cards/card", "WRENFS01, the old card")]:
     with open(path, "w") as file:
         file.write(text)
 
@@ -26,4 +26,4 @@ for number in [signal.SIGINT, signal.SIGTERM, signal.SIGHUP]:
 
     assert os.listdir("cards") == ["card"], os.listdir("cards")
     with open("cards/card") as file:
-        assert file.read(100) == "the old card"
+        assert file.read(100) == "WRENFS01, the old card"
