@@ -28,6 +28,8 @@
     never writes it.
 14. The order of the names file's lines never changes which lines `names` adds.
 15. `build` never replaces a file that has bytes and isn't a card.
+16. `list`, `extract` and `check` answer from one card, or fail. Each file that `extract` leaves is
+    whole, and from that card.
 
 ## Other rules
 - A file goes to both devices, unless `--player-only` or `--tablet-only` names it.

@@ -75,6 +75,19 @@ The rest of the card is sound.
 A `check` that fails prints only its error. `extract --as player` checks no file's bytes. It gives
 what the player would play, damaged or not.
 
+If another program writes over the card while `list`, `extract` or `check` is reading it, the command
+fails. The files that `extract` has left by then are whole, and from the card as it was at the start.
+A `build` onto the card does no harm, since that makes a new file. They go by the file's size and its
+two times of change, so a `touch`, `chmod` or `mv` of the card stops them too, and **these changes
+can't be noticed** if they keep its size:
+- One write that was already under way when the command opened the card.
+- A write within one tick of the disk's clock after the change before it. That's a few milliseconds,
+  or 2 seconds on FAT.
+- A write that leaves the times alone, as one through a memory mapping, straight to the disk or from
+  another computer may.
+- A write whose modification time is put back before the next read, if the disk keeps no other time,
+  as FAT doesn't, or if the card has also gained or lost a name, as by `ln`, `rm` or `build`.
+
 Each device may have 250,000 entries, counting its files and folders but not the root. `build`
 refuses a tree with more. `list`, `extract` and `check` refuse tables with more, even on a card from
 an earlier version.
@@ -244,6 +257,7 @@ it's copied, are those that it had when it was hashed.
 - That `build` replaces nothing but a card or an empty file.
 - That a kill, a power cut, a failing disk or a second build leaves one whole card, and that Ctrl-C
   leaves no part of a file.
+- That `list`, `extract` and `check` answer from one card, or fail, if it's written over meanwhile.
 - That `extract` gives every file or else fails, even on a disk that ignores case.
 - That `check` passes what `build` writes, and notices overlaps and damage, and that a small card's
   forged tables don't crash `list`, `extract` or `check`.

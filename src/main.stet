@@ -9,6 +9,7 @@ import sockets
 import system
 import tasks
 import ./card
+import ./card_file { CardFile }
 import ./device { Device }
 import ./directory { SourceFile }
 import ./image
@@ -165,12 +166,13 @@ fn run(command: Command) {
     :build(folder, card_file, options) => build(folder.path(), card_file.path(), options)
     :names(folder, file, options) => add_names(folder.path(), file.path(), options)
     :list(card_file, options) => {
-      seen = reader.read_volume(io.open(card_file.path()), options.device)
+      seen = reader.read_volume(CardFile.open(card_file.path()), options.device)
       report.listing(seen, text => io.write_stdout(text))
     }
     :extract(card_file, folder, options) =>
-      reader.extract(io.open(card_file.path()), options.device, folder.path())
-    :check(card_file) => io.write_stdout(report.of_check(reader.check(io.open(card_file.path()))))
+      reader.extract(CardFile.open(card_file.path()), options.device, folder.path())
+    :check(card_file) =>
+      io.write_stdout(report.of_check(reader.check(CardFile.open(card_file.path()))))
   }
 }
 

@@ -3,46 +3,41 @@ import crc
 import error
 import io
 import ./audit
+import ./card_file { CardFile }
 import ./device { Device }
 import ./heron
 import ./layout { CardSize, Offset }
 import ./volume { Damage, File, Volume }
 import ./wren
 
-pub fn read_volume(card: io.File, device: Device) -> Volume {
+pub fn read_volume(card: CardFile, device: Device) -> Volume {
   claim never uses files except [files.read]
   claim if succeeds { result.device == device }
 
-  size = CardSize.of(card.size()) else fail error.other("{card.name}: no card has this size")
+  size = CardSize.of(card.size) else fail error.other("{card.name()}: no card has this size")
   match device {
-    :player => wren.read(size, (at, count) => read_exactly(card, at, count))
-    :tablet => heron.read(size, (at, count) => read_exactly(card, at, count))
+    :player => wren.read(size, (at, count) => card.read_exactly(at, count))
+    :tablet => heron.read(size, (at, count) => card.read_exactly(at, count))
   } catch Damage(damage) {
-    fail error.other("{card.name}: the {device} can't read this card: {damage.message}")
+    fail error.other("{card.name()}: the {device} can't read this card: {damage.message}")
   }
 }
 
-fn read_exactly(card: io.File, at: Size, count: Size) -> List<u8> {
-  card.read_exact(at, count) else fail card.error(:changed)
-}
-
 // Passes a file's bytes to `add`, and fails at the end if they don't match its checksum.
-fn read_file(card: io.File, path: Str, file: File, add: fn([u8]) fails io.Error) {
-  var size = 0, checksum = u32(0)
-  card.read_with(at: file.start, max_bytes: file.size, chunk => {
-    size += chunk.size
+fn read_file(card: CardFile, path: Str, file: File, add: fn([u8]) fails io.Error) {
+  var checksum = u32(0)
+  card.read_with(file.start, file.size, chunk => {
     checksum = crc.crc32c(checksum, chunk)
     add(chunk)
   })
 
-  if size != file.size { fail card.error(:changed) }
   if file.checksum is some(expected) and checksum != expected {
-    fail error.other("{card.name}: {path} doesn't match its checksum")
+    fail error.other("{card.name()}: {path} doesn't match its checksum")
   }
 }
 
 // Copies everything that the device sees into a folder that's new or empty.
-pub fn extract(card: io.File, device: Device, to: Path) {
+pub fn extract(card: CardFile, device: Device, to: Path) {
   // It makes no call that can replace a file, and it removes nothing but its own draft.
   claim never uses files except [
     files.read,
@@ -97,7 +92,7 @@ fn draft_name(paths: [Text]) -> Text {
 
 // Fails unless both formats are readable and agree, and the tablet's files match their checksums.
 // The player's format has none, so this returns the paths of its files that couldn't be checked.
-pub fn check(card: io.File) -> List<Text> {
+pub fn check(card: CardFile) -> List<Text> {
   claim never uses files except [files.read]
   claim if succeeds { audit.check returned _ }
 
@@ -120,14 +115,14 @@ pub fn check(card: io.File) -> List<Text> {
 
   tablet = read_volume(card, :tablet)
   player = read_volume(card, :player)
-  audit.check(player, tablet) catch fault { fail error.other("{card.name}: {fault}") }
+  audit.check(player, tablet) catch fault { fail error.other("{card.name()}: {fault}") }
 
   check_files(card, tablet)
   unshared_paths(player, tablet)
 }
 
 // Reads each copy once, however many names it has.
-fn check_files(card: io.File, tablet: Volume) {
+fn check_files(card: CardFile, tablet: Volume) {
   proved require tablet.device is :tablet
   claim if succeeds {
     every record in tablet.records {

@@ -46,6 +46,12 @@ def write_over():
         shutil.copyfileobj(new, card)
 
 
+def write_over_and_put_time_back():
+    before = os.stat("card.img")
+    write_over()
+    os.utime("card.img", ns=(before.st_atime_ns, before.st_mtime_ns))
+
+
 os.makedirs("guide")
 for name, text in BIRDS.items():
     with open(f"guide/{name}", "w") as file:
@@ -58,5 +64,6 @@ with open("guide/0.WAV", "w") as file:
 build("guide", "new.img")
 
 extract_during(write_over)
+extract_during(write_over_and_put_time_back)
 extract_during(lambda: shutil.copyfile("new.img", "card.img"))
 assert extract_during(lambda: build("guide", "card.img")) == 0
