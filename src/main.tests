@@ -1091,3 +1091,18 @@ test "a build onto the card does no harm to a command that's reading it" with sc
     check_concurrent(command.replace("OUT", "out"), "build other card")
   })
 }
+
+test "an empty folder doesn't wipe a good card" with scenarios {
+  with_tool(() => {
+    write_file("g/HOOT.WAV", "twit twoo\n")
+    write_file("card", "WRENFS01 and then damage\n")
+    expect run_command("build g card --tablet-only *.WAV --size 64KiB").stdout
+      .starts_with("The player sees 0 files (0 bytes).\nThe tablet sees 1 file (10 bytes).\n")
+    expect run_command("extract card empty --as player") == CommandResult {}
+
+    expect run_command("build empty card") == failure(`"empty": there are no files in this folder`)
+    expect run_command("list card --as tablet").stdout == "4096  10  HOOT.WAV\n"
+
+    expect run_command("names empty names.txt") == CommandResult {} and read_file("names.txt") == ""
+  })
+}
