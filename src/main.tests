@@ -1106,3 +1106,33 @@ test "an empty folder doesn't wipe a good card" with scenarios {
     expect run_command("names empty names.txt") == CommandResult {} and read_file("names.txt") == ""
   })
 }
+
+type Depth = Int where 0 <= it <= 10
+
+// Each leaf is a file, or else an empty folder.
+test "build saves a card just if the tree has a file, however deep, empty or one-sided" (
+  leaves: List<(Depth, Audience, Recording?)>,
+  has_old_card: Bool,
+) with scenarios {
+  set_time_limit(120s)
+  with_tool(() => {
+    if has_old_card { expect run_command("build in card").exit_code == 0 }
+    main_host().run_function(() => io.make_folders("tree"))
+    for i, (depth, audience, recording) in leaves {
+      path = "tree/{"deep/".repeat(depth)}{i}.{audience}"
+      match recording {
+        some(size) => write_file(path, "hoot".repeat(size))
+        none => main_host().edit_disk(disk => { disk.folders[path] = true })
+      }
+    }
+
+    before = main_host().edit_disk(disk => copy disk.files)
+    result = run_command("build tree card --player-only *.player --tablet-only *.tablet")
+    if leaves.any(leaf => leaf.2 is not none) {
+      expect result.exit_code == 0 and listed_files(:player) + listed_files(:tablet) != []
+    } else {
+      expect result == failure(`"tree": there are no files in this folder`)
+      expect main_host().edit_disk(disk => disk.files == before)
+    }
+  })
+}
