@@ -57,7 +57,8 @@
   a comment needn't be UTF-8. A line that repeats both a path and a name is refused for the path.
 - `names` ends its lines with LF, and first ends the file's last line if that has no ending. With
   nothing to add, it leaves the file alone. Two runs at once take turns. It reads no recording.
-- `names` doesn't refuse a tree that's too large for any card, since `build` does.
+- `names` doesn't refuse a tree that's too large for any card, or that has no files, though `build`
+  does. A tree whose files are all empty, or all for one device, is built.
 - With `--reuse`, a new entry gets the name of its namesake: a line that was there before the run, has
   no `~` in its name, and whose path has the very same last part, a file's for a file and a folder's
   for a folder. Of several, it's the first by the bytes of its path as spelled, with a folder's `/`.

@@ -58,6 +58,7 @@ so `*.jpg` doesn't name `MAP.JPG`. The exit code is 1 for a failure, and 2 for a
 `build` only replaces a file that's empty or starts with `WRENFS01`, as every card does. A link is
 judged by its target. It looks before it reads any recording, and again once the new card is on the
 disk, so another program's file is only lost if it comes in the instant between that and the rename.
+It also refuses a folder that has no files at any depth, as when the recordings' disk isn't mounted.
 
 Short names are the same on every build of the same tree with the same options. **Without a
 [names file](#choosing-and-keeping-the-players-names), a changed tree can move them,** so that an old
@@ -254,7 +255,7 @@ it's copied, are those that it had when it was hashed.
   named if both devices have too many entries.
 - The report's text and totals, that padding for alignment isn't called free, that the list of
   renamed entries leads to every file, and that different names never print the same.
-- That `build` replaces nothing but a card or an empty file.
+- That `build` replaces nothing but a card or an empty file, and saves nothing for a tree with no files.
 - That a kill, a power cut, a failing disk or a second build leaves one whole card, and that Ctrl-C
   leaves no part of a file.
 - That `list`, `extract` and `check` answer from one card, or fail, if it's written over meanwhile.

@@ -109,6 +109,10 @@ fn build(folder: Path, card_path: Path, options: BuildOptions) {
   image.check_replaceable(card_path)
 
   paths = source.list(tree)
+  if paths.is_empty() {
+    fail error.other("{tree.name_of("")}: there are no files in this folder")
+  }
+
   selection = Selection { player_only: options.player_only, tablet_only: options.tablet_only }
   warn_of_unused_patterns(selection, paths)
 
