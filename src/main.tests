@@ -1136,3 +1136,34 @@ test "build saves a card just if the tree has a file, however deep, empty or one
     }
   })
 }
+
+fn warning(line: Int, path: Str) -> Text {
+  "twocard: warning: line {line} of the names file may be meant for {path}\n"
+}
+
+test "names points out a line with a stray space, and adds what it did before" with scenarios {
+  with_tool(() => {
+    text = "OWLS = Owls/\nHOOT.WAV = Owls/Night call.wav \n"
+    added = "NICA~6M5.WAV = Owls/Night call.wav\n"
+    write_file("g/Owls/Night call.wav", "twit twoo\n")
+    write_file("names.txt", text)
+    expect run_command("names g names.txt")
+      == CommandResult { stdout: added, stderr: warning(2, "Owls/Night call.wav") }
+    expect read_file("names.txt") == text + added
+  })
+}
+
+test "build points out a line with spaces and a comment, but not one whose path is gone"
+    with scenarios {
+  with_tool(() => {
+    write_file("g/Owls/Song #2.wav", "kewick\n")
+    write_file(
+      "names.txt",
+      "# Owls\nOWLS = Owls/\nOLD.WAV = Owls/Gone.wav \nKEWICK.WAV =  Owls/Song #2.wav  # the female\n",
+    )
+    expect run_command("build g card --names names.txt") == CommandResult {
+      exit_code: 1,
+      stderr: warning(4, "Owls/Song #2.wav") + without_lines(1, "Owls/Song #2.wav").stderr,
+    }
+  })
+}
