@@ -55,6 +55,9 @@
   that isn't escaped is refused. Spaces are never trimmed, so a line of spaces isn't empty.
 - In the names file, `a` and `a/` are different paths. A byte-order mark at its start is skipped, and
   a comment needn't be UTF-8. A line that repeats both a path and a name is refused for the path.
+- If a line that gets a warning may be meant for several entries, it names the first by the bytes of
+  its path as spelled. Only the line's spaces can be extra, and not the entry's. The warnings are in
+  the file's order. `build` prints them once it has read the recordings, and `names` once it has saved.
 - `names` ends its lines with LF, and first ends the file's last line if that has no ending. With
   nothing to add, it leaves the file alone. Two runs at once take turns. It reads no recording.
 - `names` doesn't refuse a tree that's too large for any card, or that has no files, though `build`

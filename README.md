@@ -142,6 +142,16 @@ path that no tree could have, or a name that's not legal for the player, such as
 They do the same if it repeats a path, or a name in one of the player's folders after lifting, and
 then give the earlier line's number too. That goes for lines whose paths are gone as well.
 
+Spaces and `#` are legal in a path, so a stray space or a comment at a line's end makes it a line for
+a path that's gone. Both commands warn of it on standard error, and otherwise go on as usual:
+```text
+twocard: warning: line 2 of the names file may be meant for Owls/Night call.wav
+```
+They do that if the player doesn't have the line's path, and one of its entries that has no line is
+spelled the same, but for extra spaces at either end of the line's path, a ` #` and any text after it,
+or both. `names` still adds a line for that entry, which ends the warning, so mend your line and
+delete the added one. **Other slips aren't noticed,** such as a wrong letter or case, or a missing `/`.
+
 ### Reusing a name for a copied or moved recording
 With `--reuse`, `names` gives a new file or folder the name that the file already has for a namesake,
 so the edit above needn't be made again for the next trip.
@@ -245,6 +255,7 @@ it's copied, are those that it had when it was hashed.
 - That the same tree gives the very same card, and that the player's names don't depend on the
   files' bytes or on the tablet's own files.
 - How a names file's lines are read, which are refused, and the order of those that `names` adds.
+- Which lines get a warning, and which entry it names.
 - That the order of its lines doesn't change what `names` adds, which of two new entries reuses a name
   that both want, and that the rest are named by the rules.
 - That `build` accepts what `names` wrote, that a new file gives the very same card as none, and that

@@ -179,6 +179,11 @@ spec fn is_folder_of(device: Device, folder: Str, wish: Wish) -> Bool {
   folder == folder_on_card(device, wish)
 }
 
+// Returns the device's files and folders, without naming them.
+pub fn wishes_of(device: Device, files: [SourceFile]) -> List<Wish> {
+  group_by_folder(device, files.filter(file => file.audience.includes(device))).values().join([])
+}
+
 // Returns what each folder holds on the card, by the folder's path in the source tree.
 fn group_by_folder(device: Device, files: [SourceFile]) -> Map<Text, List<Wish>> {
   claim every path: Text {

@@ -14,7 +14,7 @@ import ./device { Device }
 import ./directory { SourceFile }
 import ./image
 import ./layout { CardSize }
-import ./names_file { NamesFile }
+import ./names_file { NamesFile, Suspect }
 import ./reader
 import ./report
 import ./selection { Pattern, Selection }
@@ -116,7 +116,16 @@ fn build(folder: Path, card_path: Path, options: BuildOptions) {
   selection = Selection { player_only: options.player_only, tablet_only: options.tablet_only }
   warn_of_unused_patterns(selection, paths)
 
-  planned = card.plan(source.scan(tree, paths, selection), options.size?.bytes, chosen)
+  scanned = source.scan(tree, paths, selection)
+  if chosen is some(file) {
+    warn_of_suspects(file.suspects(scanned.map(found => SourceFile {
+      path: found.path,
+      audience: found.audience,
+      content: 0,
+    })))
+  }
+
+  planned = card.plan(scanned, options.size?.bytes, chosen)
   image.write(planned, tree, card_path)
   io.write_stdout(report.of_build(planned, options.map))
 }
@@ -142,13 +151,16 @@ fn add_names(folder: Path, file: Path, options: NamesOptions) {
 
   // Names don't depend on the files' bytes, so those aren't read.
   files = paths.map(path => SourceFile { path, audience: selection.audience_of(path), content: 0 })
-  var added = ""
+  var added = "", suspects = List<Suspect>()
   io.update(file, saved => {
     text = saved else []
-    added = names_file.parse(text).lines_to_add(files, options.reuse)
+    chosen = names_file.parse(text)
+    suspects = chosen.suspects(files)
+    added = chosen.lines_to_add(files, options.reuse)
     names_file.appended(text, added)
   })
 
+  warn_of_suspects(suspects)
   io.write_stdout(added)
 }
 
@@ -163,6 +175,10 @@ fn warn_of_unused_patterns(selection: Selection, paths: [Text]) {
   for pattern in selection.unused(paths) {
     io.print_error("twocard: warning: no file matches {pattern}")
   }
+}
+
+fn warn_of_suspects(suspects: [Suspect]) {
+  for suspect in suspects { io.print_error("twocard: warning: {suspect}") }
 }
 
 fn run(command: Command) {

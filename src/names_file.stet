@@ -8,7 +8,10 @@ import ./spelling
 const byte_order_mark = "\u{feff}"
 
 // The name that each line gives, whether or not its path is still in the tree.
-pub type NamesFile { pub readonly names: Map<Wish, Text> }
+pub type NamesFile {
+  pub readonly names: Map<Wish, Text>,
+  padded: List<(Size, Wish)>,  // the lines, by number, whose paths may have a slip in them
+}
   claim every _, name in @names { names.is_legal(:player, name) }
   claim has_no_clash(@names)
 
@@ -51,7 +54,7 @@ BadLine is Shown {
 }
 
 pub fn parse(text: [u8]) -> NamesFile fails BadLine uses nothing {
-  var chosen = Map<Wish, Text>()
+  var chosen = Map<Wish, Text>(), padded = List<(Size, Wish)>()
   var line_of_path = Map<Wish, Size>(), line_of_name = Map<(Text, Text), Size>()
   for at, line in (text.strip_prefix(byte_order_mark) else text).lines() {
     invariant every wish, name in chosen {
@@ -74,12 +77,64 @@ pub fn parse(text: [u8]) -> NamesFile fails BadLine uses nothing {
       fail BadLine { number, problem: :repeated_name(earlier) }
     }
 
+    if is_padded(wish.source) { padded.push((number, wish)) }
     line_of_path[wish] = number
     line_of_name[place] = number
     chosen[wish] = name
   }
 
-  NamesFile { names: chosen }
+  NamesFile { names: chosen, padded }
+}
+
+fn is_padded(path: Str) -> Bool {
+  path.starts_with(" ") or path.ends_with(" ") or path.contains(" #")
+}
+
+// A line whose path the player doesn't have, and the path of an entry that has no line. They're
+// spelled alike, but for the line's extra spaces or comment.
+pub data Suspect { number: Size, meant: Text }
+
+Suspect is Shown {
+  fn text(self) -> Text { "line {@number} of the names file may be meant for {@meant}" }
+}
+
+// Returns them in the file's order.
+pub fn NamesFile.suspects(self, files: [SourceFile]) -> List<Suspect> uses nothing {
+  if @padded.is_empty() { return [] }
+
+  present = Set.of(directory.wishes_of(:player, files))
+  var unnamed = Map<Text, List<Text>>(), longest = 0
+  for wish in present {
+    if @names.has(wish) { continue }
+
+    path = spelled_path(wish)
+    longest = max(longest, path.size)
+    unnamed.get_or_insert(path.trim_chars(" "), []).push(path)
+  }
+
+  @padded.filter_map(((number, wish)) => {
+    if present.has(wish) { return none }
+    Suspect { number, meant: try first_meant(spelled_path(wish), unnamed, longest) }
+  })
+}
+
+// `paths` is keyed by each path without its outer spaces, and none has more than `longest` bytes.
+fn first_meant(written: Str, paths: Map<Text, List<Text>>, longest: Int) -> Text? {
+  var fitting = List<Text>()
+
+  // A path may have " #" in it, so the comment could start at any of them, or there may be none.
+  for end in written.find_all_bytes(" #") + [written.size] {
+    uncommented = written[..end]
+    bare = uncommented.trim_chars(" ")
+    if bare.size > longest { break }
+
+    // The line has to have at least the path's own spaces.
+    if paths.get(bare) is some(alike) {
+      fitting += alike.filter(path => uncommented.contains(path))
+    }
+  }
+
+  copy fitting.min()
 }
 
 // Returns a line for each of the player's entries that has none. It's named by the rules, unless
@@ -150,7 +205,7 @@ fn NamesFile.with_reused(self, new: [Wish]) -> NamesFile {
     }
   }
 
-  NamesFile { names: chosen }
+  NamesFile { names: chosen, padded: @padded }
 }
 
 // Whether this is the name of the entry's namesake whose path is first.

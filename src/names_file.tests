@@ -337,3 +337,16 @@ test "the order of the file's lines, or of the tree's, never changes what names 
   rng.shuffle(edit files)
   expect parse(lines.join("\n")).lines_to_add(files, reuse) == added
 }
+
+test "a line is meant for the first entry that fits, and never for one with more spaces" {
+  expect parse("A = a #1 #2").suspects(for_both(["a #1", "a"]))
+    == [Suspect { number: 1, meant: "a" }]
+  expect parse("A =  a ").suspects(for_both(["a", "a ", " a"]))
+    == [Suspect { number: 1, meant: " a" }]
+  expect parse("A = a ").suspects(for_both([" a", "a  "])) == []
+}
+
+test "a line with a million spaces or comments is soon judged" {
+  line = "A = {" ".repeat(1_000_000)}a{" #".repeat(1_000_000)}"
+  expect parse(line).suspects(for_both(["a"])) == [Suspect { number: 1, meant: "a" }]
+}

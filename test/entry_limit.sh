@@ -33,6 +33,13 @@ sed 's|^|N|; s| = | = old/|' names.txt > moved.txt
 "$PROGRAM" names guide moved.txt --reuse --player-only '*.MP3' --tablet-only '*.JPG' > added
 sed 's|^|N|' names.txt | cmp - added
 
+# Each line has a name that was chosen and a stray space, and gets a warning.
+awk '{ print "N" NR " = " $3 " " }' names.txt > stray.txt
+"$PROGRAM" names guide stray.txt --player-only '*.MP3' --tablet-only '*.JPG' > added 2> warnings
+cmp names.txt added
+awk '{ print "twocard: warning: line " NR " of the names file may be meant for " $3 }' names.txt |
+  cmp - warnings
+
 refused() {
   message="the $1 would have $2 entries (files and folders), and the limit is 250,000"
   shift 2
