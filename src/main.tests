@@ -1250,3 +1250,17 @@ test "names and build warn of just the lines that may be meant for an entry that
     expect result.stdout.lines().size == unnamed.size
   })
 }
+
+const bad_size = CommandResult {
+  exit_code: 2,
+  stderr: "twocard: --size must be a multiple of 4K, up to 2T, and not in KB, MB, GB or TB, "
+    + "since K, M, G and T are powers of 1,024 (see --help)\n",
+}
+
+test "a size as it's printed on a card is refused, and the help says why" with scenarios {
+  with_tool(() => {
+    expect run_command("build in card --size 64KB") == bad_size
+    expect read_file_bytes("card") is none
+    expect run_command("build --help").stdout.contains("K, M, G and T are powers of 1,024")
+  })
+}
