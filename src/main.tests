@@ -1264,3 +1264,11 @@ test "a size as it's printed on a card is refused, and the help says why" with s
     expect run_command("build --help").stdout.contains("K, M, G and T are powers of 1,024")
   })
 }
+
+test "a size is read just if its unit can't be taken for a power of 1,000" {
+  (number, letter, power) = each(("64", "K", 16), ("8", "M", 23), ("32", "G", 35), ("0.5", "T", 39))
+  prefix = number + each("", " ") + each(letter, letter.lower_ascii())
+  expect SizeOption.read(prefix + each("", "i", "iB", "ib", "IB"))?.bytes == 1 << power
+  expect SizeOption.read(prefix + each("B", "b")) is none
+  expect SizeOption.read("{1 << power}" + each("", "B", "b"))?.bytes == 1 << power
+}
