@@ -55,6 +55,10 @@ Every file goes to both devices, unless `--player-only` or `--tablet-only` names
 it. Those take patterns as in a .gitignore file, but without `!`, and can be repeated. Case matters,
 so `*.jpg` doesn't name `MAP.JPG`. The exit code is 1 for a failure, and 2 for a wrong command line.
 
+`--size` takes bytes, as in `65536`, or a unit, as in `64K` or `64KiB`. `K`, `M`, `G` and `T` are
+powers of 1,024, so `32G` is 7% too large for a card that's sold as 32 GB. For that reason `KB`, `MB`,
+`GB` and `TB` are refused, in upper or lower case. To fill a card, give its size in bytes.
+
 `build` only replaces a file that's empty or starts with `WRENFS01`, as every card does. A link is
 judged by its target. It looks before it reads any recording, and again once the new card is on the
 disk, so another program's file is only lost if it comes in the instant between that and the rename.

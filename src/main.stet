@@ -38,7 +38,9 @@ type Command =
   | check(card: cli.File)
 
 data BuildOptions {
-  size: SizeOption?,           // the card's size, such as 64M; by default, just what's needed
+  // the card's size, such as 64M, where K, M, G and T are powers of 1,024; by default, just what's
+  // needed
+  size: SizeOption?,
   player_only: List<Pattern>,  // keep these files or folders from the tablet
   tablet_only: List<Pattern>,  // keep these files or folders from the player
   names: cli.File?,            // give the player's files and folders the names in this file
@@ -76,9 +78,13 @@ SizeOption is Shown {
 }
 
 SizeOption is FromText {
-  misfit = "must be a multiple of 4K, up to 2T"
+  misfit = "must be a multiple of 4K, up to 2T, and not in KB, MB, GB or TB, "
+    + "since K, M, G and T are powers of 1,024"
 
   fn read(text: Str) -> SizeOption? {
+    // On a card's label, these are powers of 1,000.
+    if ["KB", "MB", "GB", "TB"].any(unit => text.upper_ascii().ends_with(unit)) { return none }
+
     SizeOption { bytes: try CardSize.of(try settings.SizeBase.binary.parse_size(text)) }
   }
 }
