@@ -1,10 +1,7 @@
 # Notes
 
 ## Open questions
-- What should `--reuse` do when a namesake's name is taken in the new entry's folder on the player?
-  The ticket says that the entry gets that name, but that would break rules 5, 11 and 12. So it's named
-  as if it had no namesake, with no warning, and a later namesake isn't tried. That includes a deep
-  folder that moves within its top folder, since its old line still holds its name there.
+None.
 
 ## Rules that must always hold
 1. Each device sees every file that's meant for it, with the same bytes, and no other file.
@@ -69,6 +66,8 @@
   gone. If new entries would reuse one name in one folder, the order above says which does. The rest
   are named by the rules, after all the reused names are taken, so a new `GROPPER.WAV` gets a tag if
   its neighbor reuses that name.
+- An entry whose namesake's name is taken gets no warning, and a later namesake isn't tried. That
+  includes a deep folder that moves within its top folder, since its old line still holds its name.
 - The first entry without a line is the first that `names` would add. A file that's too large, or too
   many entries, is reported ahead of that, and a card that's too small after it.
 - The names file can't be a link that leads inside FOLDER, or be CARD under another name.

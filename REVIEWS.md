@@ -1,4 +1,6 @@
 # Reviews
+The owner has answered every question below. The bug in `extract` is fixed, and so are 1, 8, 9 and 10.
+The rest are settled as the program stands.
 
 ## 2027-01-09, at b38724b
 **No bug was found.**
