@@ -54,7 +54,7 @@ None.
   a comment needn't be UTF-8. A line that repeats both a path and a name is refused for the path.
 - If a line that gets a warning may be meant for several entries, it names the first by the bytes of
   its path as spelled. Only the line's spaces can be extra, and not the entry's. The warnings are in
-  the file's order. `build` prints them once it has read the recordings, and `names` once it has saved.
+  the file's order. `build` prints them after it reads the recordings, and `names` after it saves.
 - `names` ends its lines with LF, and first ends the file's last line if that has no ending. With
   nothing to add, it leaves the file alone. Two runs at once take turns. It reads no recording.
 - `names` doesn't refuse a tree that's too large for any card, or that has no files, though `build`

@@ -82,10 +82,11 @@ what the player would play, damaged or not.
 
 If another program writes over the card while `list`, `extract` or `check` is reading it, the command
 fails. The files that `extract` has left by then are whole, and from the card as it was at the start.
-A `build` onto the card does no harm, since that makes a new file. They go by the file's size and its
-two times of change, so a `touch`, `chmod` or `mv` of the card stops them too, and **these changes
-can't be noticed** if they keep its size:
-- One write that was already under way when the command opened the card.
+A `build` onto the card does no harm, since that makes a new file. The three commands go by the file's
+size, modification time and status change time, so a `touch`, `chmod` or `mv` of the card stops them
+too. **These changes can't be noticed** if they keep its size:
+- A copy that began before the command, and starts no further write while it reads. What's there is
+  read as a damaged card.
 - A write within one tick of the disk's clock after the change before it. That's a few milliseconds,
   or 2 seconds on FAT.
 - A write that leaves the times alone, as one through a memory mapping, straight to the disk or from
@@ -270,7 +271,7 @@ it's copied, are those that it had when it was hashed.
   named if both devices have too many entries.
 - The report's text and totals, that padding for alignment isn't called free, that the list of
   renamed entries leads to every file, and that different names never print the same.
-- That `build` replaces nothing but a card or an empty file, and saves nothing for a tree with no files.
+- That `build` replaces only a card or an empty file, and saves nothing for a tree with no files.
 - That a kill, a power cut, a failing disk or a second build leaves one whole card, and that Ctrl-C
   leaves no part of a file.
 - That `list`, `extract` and `check` answer from one card, or fail, if it's written over meanwhile.
