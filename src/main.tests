@@ -27,9 +27,7 @@ fn with_tool(scene: fn()) {
   )
 }
 
-fn card_bytes(path: Str = "card") -> List<u8> {
-  read_file_bytes(path) else panic("there's no {path}")
-}
+fn bytes_of(path: Str) -> List<u8> { read_file_bytes(path) else panic("there's no {path}") }
 
 fn failure(message: Str) -> CommandResult {
   CommandResult { exit_code: 1, stderr: "twocard: {message}\n" }
@@ -38,10 +36,10 @@ fn failure(message: Str) -> CommandResult {
 test "a card has both formats, and one copy of each recording" with scenarios {
   with_tool(() => {
     expect run_command("build in card").exit_code == 0
-    bytes = card_bytes()
+    bytes = bytes_of("card")
     expect bytes.starts_with("WRENFS01") and bytes[bytes.size - 4096..].starts_with("HERONFS1")
     expect bytes.find_all_bytes("twit twoo") == [12_288]
-    expect run_command("build in again").exit_code == 0 and card_bytes("again") == bytes
+    expect run_command("build in again").exit_code == 0 and bytes_of("again") == bytes
   })
 }
 
@@ -97,10 +95,11 @@ test "the report lists renamed entries, and accounts for every byte" with scenar
 
 test "--size sets the card's size" with scenarios {
   with_tool(() => {
-    expect run_command("build in card --size 100K").exit_code == 0 and card_bytes().size == 102_400
+    expect run_command("build in card --size 100K").exit_code == 0
+      and bytes_of("card").size == 102_400
     expect run_command("build in card --size 12K")
       == failure("the files don't fit on a card of that size (--size 49152 would do)")
-    expect card_bytes().size == 102_400
+    expect bytes_of("card").size == 102_400
     for size in ["1000", "3T", "big", "-4096"] {
       expect run_command("build in card --size {size}").exit_code == 2
     }
@@ -112,7 +111,7 @@ test "a tree that can't be built is refused" with scenarios {
     expect run_command("build nowhere card") == failure(`"nowhere": no such file or folder`)
     expect run_command("build in in/BEST.WAV")
       == failure("the card can't be inside the folder that it's built from")
-    expect read_file_bytes("card") is none and card_bytes("in/BEST.WAV") == "twit twoo".bytes
+    expect read_file_bytes("card") is none and bytes_of("in/BEST.WAV") == "twit twoo".bytes
   })
 }
 
@@ -150,14 +149,14 @@ test "whenever Ctrl-C comes, it leaves no part of a file" with scenarios {
   with_tool(() => {
     expect run_command("build other whole").exit_code == 0
     write_file("all_names", "A.WAV = a.wav\n")
-    whole = card_bytes(original)
+    whole = bytes_of(original)
     main_host().edit_disk(disk => { disk.folders["out"] = true })
 
     process = start_command(command)
     _ = tasks.sleep(1ms * delay)
     process.signal(:int)
     expect process.wait_for_exit(1s) is not none
-    for path in files_below("out") { expect path == output and card_bytes(path) == whole }
+    for path in files_below("out") { expect path == output and bytes_of(path) == whole }
   })
 }
 
@@ -199,7 +198,7 @@ test "each device gets back exactly the files that were meant for it" (
     expect run_command("build tree card --player-only PLAYER --tablet-only TABLET").exit_code == 0
     expect run_command("extract card out --as {device}") == CommandResult {}
 
-    expect card_bytes("out/EMPTY").is_empty()
+    expect bytes_of("out/EMPTY").is_empty()
     for i, path in paths {
       is_meant = wanted[i].0 is :both or wanted[i].0.name == device.name
       expect read_file_bytes("out/{path}") == if is_meant { some(recordings[i]) } else { none }
@@ -213,7 +212,7 @@ test "extract overwrites nothing, and writes no damaged recording" with scenario
     expect run_command("extract card other --as tablet")
       == failure(`"other": the folder isn't empty`)
 
-    var bytes = card_bytes()
+    var bytes = bytes_of("card")
     bytes[12_288] ^= 1
     write_file("card", bytes)
     expect run_command("extract card out --as tablet")
@@ -231,7 +230,7 @@ test "extract doesn't put one file over another on a disk that ignores case" wit
     main_host().edit_disk(disk => { disk.ignores_case = true })
     expect run_command("extract card out --as tablet")
       == failure(`"out/hoot.wav": this disk takes its name for another entry's`)
-    expect card_bytes("out/HOOT.wav") == "barn owl".bytes
+    expect bytes_of("out/HOOT.wav") == "barn owl".bytes
   })
 }
 
@@ -315,7 +314,7 @@ test "whichever write fails, extract leaves only whole files" with scenarios {
 test "each reader needs only its own tables" with scenarios {
   with_tool(() => {
     expect run_command("build in card").exit_code == 0
-    var bytes = card_bytes()
+    var bytes = bytes_of("card")
     bytes[0] = 0
     write_file("card", bytes)
     expect run_command("list card --as tablet").exit_code == 0
@@ -331,7 +330,7 @@ test "check notices a damaged recording" with scenarios {
     expect run_command("build in card --tablet-only *.jpg").exit_code == 0
     expect run_command("check card") == CommandResult { stdout: "The card is sound.\n" }
 
-    var bytes = card_bytes()
+    var bytes = bytes_of("card")
     bytes[4096] ^= 1
     write_file("card", bytes)
     expect run_command("check card") == failure(`"card": Owls/photo.jpg doesn't match its checksum`)
@@ -343,7 +342,7 @@ test "check doesn't call a card sound when it couldn't check a file" with scenar
     write_file("g/INTRO.MP3", "welcome\n")
     write_file("g/Owls/hoot.wav", "twit twoo\n")
     expect run_command("build g card --player-only *.MP3").exit_code == 0
-    var bytes = card_bytes()
+    var bytes = bytes_of("card")
     bytes[3072] = each('w', 'W')
     write_file("card", bytes)
     expect run_command("check card")
@@ -351,7 +350,7 @@ test "check doesn't call a card sound when it couldn't check a file" with scenar
 
     // This gives what the player would play.
     expect run_command("extract card out --as player") == CommandResult {}
-    expect card_bytes("out/INTRO.MP3") == bytes[3072..3080]
+    expect bytes_of("out/INTRO.MP3") == bytes[3072..3080]
   })
 }
 
@@ -393,7 +392,7 @@ test "a check that fails prints nothing but its error" with scenarios {
       == failure(`"blank": the tablet can't read this card: its tables weren't found`)
 
     expect run_command("build in card --player-only *.jpg").exit_code == 0
-    var bytes = card_bytes()
+    var bytes = bytes_of("card")
     bytes[12_288] ^= 1
     write_file("card", bytes)
     expect run_command("check card") == failure(`"card": BEST.WAV doesn't match its checksum`)
@@ -422,7 +421,7 @@ test "whichever file is damaged, check fails or names it, and it names no other"
     }
 
     expect run_command("build tree card --player-only player --tablet-only tablet").exit_code == 0
-    (built, intact) = (card_bytes(), run_command("check card"))
+    (built, intact) = (bytes_of("card"), run_command("check card"))
 
     var unnoticed = List<Text>()
     for (start, size, path) in listed_files(:player) + listed_files(:tablet) {
@@ -447,7 +446,7 @@ test "check notices tables that come from two different builds" with scenarios {
   with_tool(() => {
     expect run_command("build in a --size 64K").exit_code == 0
     expect run_command("build other b --size 64K").exit_code == 0
-    write_file("card", card_bytes("a")[..3072] + card_bytes("b")[3072..])
+    write_file("card", bytes_of("a")[..3072] + bytes_of("b")[3072..])
     expect run_command("check card") == failure(`"card": two files or tables overlap`)
   })
 }
@@ -468,7 +467,7 @@ test "recordings of one size and checksum aren't taken for copies" with scenario
     expect run_command("build tree card").exit_code == 0
     for device in Device.all {
       expect run_command("extract card {device} --as {device}") == CommandResult {}
-      expect card_bytes("{device}/A") == hoot and card_bytes("{device}/B") == toot
+      expect bytes_of("{device}/A") == hoot and bytes_of("{device}/B") == toot
     }
   })
 }
@@ -499,7 +498,7 @@ test "forged tables crash no command, and a card that check passes can be extrac
   set_time_limit(120s)
   with_tool(() => {
     expect run_command("build in card --tablet-only *.jpg").exit_code == 0
-    var bytes = card_bytes()
+    var bytes = bytes_of("card")
     for (at, byte) in edits.first_items(3) { forge(edit bytes, device, at, byte) }
     write_file("card", bytes)
 
@@ -520,7 +519,7 @@ test "check notices a map that frees the other device's tables" with scenarios {
 
     // The player's last byte of map reserves the label, and the tablet's third reserves block 0.
     (device, at) = each((Device.player, 5), (Device.tablet, 2))
-    var bytes = card_bytes()
+    var bytes = bytes_of("card")
     forge(edit bytes, device, at, 0)
     write_file("card", bytes)
     expect run_command("check card")
@@ -692,7 +691,7 @@ test "a new, unedited names file gives the very same card as none" with scenario
     expect run_command("names in names.txt {patterns}").exit_code == 0
     expect run_command("build in named --names names.txt {patterns}").exit_code == 0
     expect run_command("build in card {patterns}").exit_code == 0
-    expect card_bytes("named") == card_bytes()
+    expect bytes_of("named") == bytes_of("card")
   })
 }
 
@@ -961,9 +960,9 @@ test "build replaces a file just if it's empty or starts as a card does" (
 
     result = run_command("build other {path}")
     if before.is_empty() or before.starts_with("WRENFS01") {
-      expect result.exit_code == 0 and card_bytes("old") == card_bytes("wanted")
+      expect result.exit_code == 0 and bytes_of("old") == bytes_of("wanted")
     } else {
-      expect result == not_a_card(path) and card_bytes("old") == before
+      expect result == not_a_card(path) and bytes_of("old") == before
     }
   })
 }
@@ -982,7 +981,7 @@ test "build keeps a file that's saved in the card's place while the card is bein
       () => run_command("build other card"),
       _ => {
         is_written =
-          [unfinished_save, "card"].any(path => read_file_bytes(path) == card_bytes("wanted"))
+          [unfinished_save, "card"].any(path => read_file_bytes(path) == bytes_of("wanted"))
         write_file("card", "CUCKOO = a.wav\n")
         is_written
       },
@@ -1002,22 +1001,23 @@ data Answer { result: CommandResult, files: Map<Text, List<u8>> }
 // `out` is a new folder, and takes the place of OUT in the command.
 fn answer_of(command: Str, out: Str) -> Answer {
   result = run_command(command.replace("OUT", out))
-  Answer { result, files: Map.of(files_below(out), path => (path[out.size..], card_bytes(path))) }
+  Answer { result, files: Map.of(files_below(out), path => (path[out.size..], bytes_of(path))) }
 }
 
-fn card_of(folder: Str, files: [(Str, Str)]) -> List<u8> {
+fn build_card(folder: Str, files: [(Str, Str)]) -> List<u8> {
   for (name, text) in files { write_file("{folder}/{name}", text) }
   expect run_command("build {folder} {folder}.img --size 64K --player-only *.MP3").exit_code == 0
-  card_bytes("{folder}.img")
+  bytes_of("{folder}.img")
 }
 
 // Returns two cards that differ in this way.
 fn cards_with(difference: Difference) -> (List<u8>, List<u8>) {
   birds = [("1.WAV", "bird 1"), ("2.WAV", "bird 2"), ("A.MP3", "talk A"), ("B.MP3", "talk B")]
-  card = card_of("old", birds)
+  card = build_card("old", birds)
   match difference {
-    :places => (card, card_of("new", [("0.WAV", "bird 0")] + birds))
-    :shared_bytes => (card, card_of("new", [("1.WAV", "bird 3"), ("2.WAV", "bird 4")] + birds[2..]))
+    :places => (card, build_card("new", [("0.WAV", "bird 0")] + birds))
+    :shared_bytes =>
+      (card, build_card("new", [("1.WAV", "bird 3"), ("2.WAV", "bird 4")] + birds[2..]))
     :players_bytes => (card, card.replace("talk", "song"))
     :damage => (card.replace("bird 2", "bird ?"), card.replace("bird 1", "bird ?"))
     :size => (card, copy card[..16_384])
@@ -1170,7 +1170,8 @@ test "build points out a line with spaces and a comment, but not one whose path 
   })
 }
 
-// The ticket's rule, by trying each number of spaces on each side.
+// Whether a line's path is this one with extra spaces or a comment, by trying each number of spaces
+// on each side.
 fn is_slip_for(written: Str, path: Str) -> Bool {
   for before in 0..=written.size {
     for behind in 0..=written.size {

@@ -194,7 +194,7 @@ fn DrawnLine.spelled(self) -> Text {
   @path.text() + if @is_folder { "/" } else { "" }
 }
 
-// The ticket's two rules about earlier lines, by comparing every pair.
+// Finds the first line that repeats a path, or a name in its folder, by comparing every pair.
 fn first_repeat(lines: [DrawnLine]) -> (Size, Problem)? {
   for at, line in lines {
     if lines[..at].find_where(other => other.spelled() == line.spelled()) is some(earlier) {
@@ -298,7 +298,7 @@ fn path_on(line: Str) -> Str { line.cut_text(" = ").1 else panic("can't read {li
 // The last part as it's spelled, with its slash if it's a folder's.
 fn ending_of(path: Str) -> Str { path[(path.trim_suffix("/").find_last('/') else -1) + 1..] }
 
-// The ticket's rule, on the lines' text.
+// Finds the first namesake by path whose name has no `~`, from the lines' text alone.
 fn name_of_namesake(lines: [Text], path: Str) -> Text? {
   namesakes =
     lines.filter(line => ending_of(path_on(line)) == ending_of(path) and not name_on(line).has('~'))
