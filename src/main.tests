@@ -4,7 +4,6 @@ import random
 import sim
 import tasks
 import ./device { Audience }
-import ./samples { NearBoundary }
 import ./spelling
 import ./wren
 import server/scenarios {
@@ -33,7 +32,7 @@ pub fn failure(message: Str) -> CommandResult {
   CommandResult { exit_code: 1, stderr: "twocard: {message}\n" }
 }
 
-fn files_below(folder: Str) -> List<Text> {
+pub fn files_below(folder: Str) -> List<Text> {
   main_host().edit_disk(disk => disk.files.keys()).filter(path => path.starts_with("{folder}/"))
 }
 
@@ -59,166 +58,8 @@ test "whenever Ctrl-C comes, it leaves no part of a file" with scenarios {
   })
 }
 
-test "both directories point to the same copy" with scenarios {
-  with_tool(() => {
-    expect run_command("build in card --tablet-only *.jpg").exit_code == 0
-    expect run_command("list card --as player").stdout
-      == "12288  9  BEST.WAV\n12288  9  OWLS/TAOW~3OW.WAV\n24576  5  OWLS/YOUNG/HISS.WAV\n"
-    expect run_command("list card --as tablet").stdout == """
-      12288  9  BEST.WAV
-      24576  5  Owls/Barn/Young/hiss.wav
-      12288  9  Owls/Tawny Owl.wav
-       4096  9  Owls/photo.jpg
-
-      """
-  })
-}
-
-test "each device gets back exactly the files that were meant for it" (
-  wanted: List<(Audience, NearBoundary, Bool)>,
-  device: Device,
-) with scenarios {
-  set_time_limit(120s)
-  paths = List.filled_by(wanted.size, i => "{wanted[i].0.name.upper_ascii()}/{i}.WAV")
-  recordings = wanted.map(
-    ((_, near, is_loud)) => List.filled_by(
-      near.size(),
-      i => u8(i % 127 + 1) + if is_loud { 128 } else { 0 },
-    )
-  )
-
-  with_tool(() => {
-    write_file("tree/EMPTY", "")
-    for i, path in paths { write_file("tree/{path}", recordings[i]) }
-    expect run_command("build tree card --player-only PLAYER --tablet-only TABLET").exit_code == 0
-    expect run_command("extract card out --as {device}") == CommandResult {}
-
-    expect bytes_of("out/EMPTY").is_empty()
-    for i, path in paths {
-      is_meant = wanted[i].0 is :both or wanted[i].0.name == device.name
-      expect read_file_bytes("out/{path}") == if is_meant { some(recordings[i]) } else { none }
-    }
-  })
-}
-
-test "extract overwrites nothing, and writes no damaged recording" with scenarios {
-  with_tool(() => {
-    expect run_command("build in card").exit_code == 0
-    expect run_command("extract card other --as tablet")
-      == failure(`"other": the folder isn't empty`)
-
-    var bytes = bytes_of("card")
-    bytes[12_288] ^= 1
-    write_file("card", bytes)
-    expect run_command("extract card out --as tablet")
-      == failure(`"card": BEST.WAV doesn't match its checksum`)
-    expect read_file_bytes(each("out/BEST.WAV", "out/.unfinished")) is none
-  })
-}
-
-test "extract doesn't put one file over another on a disk that ignores case" with scenarios {
-  with_tool(() => {
-    write_file("tree/HOOT.wav", "barn owl")
-    write_file("tree/hoot.wav", "tawny owl")
-    expect run_command("build tree card").exit_code == 0
-
-    main_host().edit_disk(disk => { disk.ignores_case = true })
-    expect run_command("extract card out --as tablet")
-      == failure(`"out/hoot.wav": this disk takes its name for another entry's`)
-    expect bytes_of("out/HOOT.wav") == "barn owl".bytes
-  })
-}
-
-test "extract doesn't merge two folders on a disk that ignores case" with scenarios {
-  with_tool(() => {
-    write_file("tree/Owls/barn.wav", "barn owl")
-    write_file("tree/owls/tawny.wav", "tawny owl")
-    expect run_command("build tree card").exit_code == 0
-
-    main_host().edit_disk(disk => { disk.ignores_case = true })
-    expect run_command("extract card out --as tablet")
-      == failure(`"out/owls": this disk takes its name for another entry's`)
-  })
-}
-
 // What `io.save` leaves beside a file named "card" if it's killed, and removes at the next save.
 pub const unfinished_save = ".card.b5614e90e87b455f.saving~"
-
-test "extract keeps a file that's named like an unfinished save of another" with scenarios {
-  with_tool(() => {
-    write_file("tree/card", "whole")
-    write_file("tree/{unfinished_save}", "part")
-    expect run_command("build tree card").exit_code == 0
-    expect run_command("extract card out --as tablet") == CommandResult {}
-    expect read_file_bytes("out/{unfinished_save}") == "part".bytes
-  })
-}
-
-table Place | folder: Str {
-  top       | ""
-  lower     | "owls/"
-  mixed     | "Owls/"
-}
-
-table Lookalike | text: Str {
-  lower         | "card"
-  upper         | "CARD"
-  folder        | "OWLS"
-  leftover      | unfinished_save
-  draft         | ".unfinished"
-  upper_draft   | ".UNFINISHED~"
-}
-
-test "extract gives every file, and only fails if the disk can't tell two names apart" (
-  wanted: List<(Place, Lookalike)>,
-  ignores_case: Bool,
-) with scenarios {
-  set_time_limit(120s)
-  paths = Set.of(wanted.map(((place, name)) => "{place.folder}{name.text}") + ["Z"]).keys()
-  entries = Set.of(paths + paths.map(path => path.cut('/').0)).keys()
-  has_clash = ignores_case and Set.of(entries.map(entry => entry.lower_ascii())).size < entries.size
-
-  with_tool(() => {
-    for path in paths { write_file("tree/{path}", path) }
-    expect run_command("build tree card").exit_code == 0
-
-    main_host().edit_disk(disk => { disk.ignores_case = ignores_case })
-    expect run_command("extract card out --as tablet").exit_code == if has_clash { 1 } else { 0 }
-    if not has_clash {
-      for path in paths { expect read_file_bytes("out/{path}") == path.bytes }
-    }
-  })
-}
-
-test "whichever write fails, extract leaves only whole files" with scenarios {
-  with_tool(() => {
-    expect run_command("build other card").exit_code == 0
-    step = each(0..10)
-    main_host().edit_disk(disk => { disk.failing_changes = [step] })
-    result = run_command("extract card out --as tablet")
-
-    expect read_file_bytes("out/.unfinished") is none
-    if read_file_bytes("out/a.wav") is some(bytes) {
-      expect bytes == "cuckoo".bytes
-    } else {
-      expect result.exit_code == 1
-    }
-  })
-}
-
-test "each reader needs only its own tables" with scenarios {
-  with_tool(() => {
-    expect run_command("build in card").exit_code == 0
-    var bytes = bytes_of("card")
-    bytes[0] = 0
-    write_file("card", bytes)
-    expect run_command("list card --as tablet").exit_code == 0
-    expect run_command("list card --as player")
-      == failure(`"card": the player can't read this card: its tables weren't found`)
-    expect run_command("list other/a.wav --as player")
-      == failure(`"other/a.wav": no card has this size`)
-  })
-}
 
 test "check notices a damaged recording" with scenarios {
   with_tool(() => {
@@ -347,7 +188,7 @@ test "check notices tables that come from two different builds" with scenarios {
 }
 
 // Sets a byte of one device's tables, and mends their checksums so that its reader gets past them.
-fn forge(edit card: List<u8>, device: Device, at: Size, byte: u8) {
+pub fn forge(edit card: List<u8>, device: Device, at: Size, byte: u8) {
   match device {
     :player => {
       size = wren.tables_size(card.size, card.load_le32(12))
