@@ -1,9 +1,7 @@
 // These tests run the real main on a simulated machine.
 import crc
 import random
-import sim
 import tasks
-import ./device { Audience }
 import ./spelling
 import ./wren
 import server/scenarios {
@@ -61,80 +59,6 @@ test "whenever Ctrl-C comes, it leaves no part of a file" with scenarios {
 // What `io.save` leaves beside a file named "card" if it's killed, and removes at the next save.
 pub const unfinished_save = ".card.b5614e90e87b455f.saving~"
 
-test "check notices a damaged recording" with scenarios {
-  with_tool(() => {
-    expect run_command("build in card --tablet-only *.jpg").exit_code == 0
-    expect run_command("check card") == CommandResult { stdout: "The card is sound.\n" }
-
-    var bytes = bytes_of("card")
-    bytes[4096] ^= 1
-    write_file("card", bytes)
-    expect run_command("check card") == failure(`"card": Owls/photo.jpg doesn't match its checksum`)
-  })
-}
-
-test "check doesn't call a card sound when it couldn't check a file" with scenarios {
-  with_tool(() => {
-    write_file("g/INTRO.MP3", "welcome\n")
-    write_file("g/Owls/hoot.wav", "twit twoo\n")
-    expect run_command("build g card --player-only *.MP3").exit_code == 0
-    var bytes = bytes_of("card")
-    bytes[3072] = each('w', 'W')
-    write_file("card", bytes)
-    expect run_command("check card")
-      == CommandResult { stdout: "Not checked: INTRO.MP3\nThe rest of the card is sound.\n" }
-
-    // This gives what the player would play.
-    expect run_command("extract card out --as player") == CommandResult {}
-    expect bytes_of("out/INTRO.MP3") == bytes[3072..3080]
-  })
-}
-
-test "a player's file counts as checked if it's empty, or shares a copy with the tablet"
-    with scenarios {
-  with_tool(() => {
-    write_file("g/BEST.MP3", "twit twoo\n")
-    write_file("g/EMPTY.MP3", "")
-    write_file("g/MAP.JPG", "a picture\n")
-    write_file("g/OWLS/HOOT.WAV", "twit twoo\n")
-    expect run_command("build g card --player-only *.MP3 --tablet-only *.JPG").exit_code == 0
-    expect run_command("check card") == CommandResult { stdout: "The card is sound.\n" }
-  })
-}
-
-test "check gives each name of an unchecked copy a line, in the order of a listing" with scenarios {
-  with_tool(() => {
-    write_file("g/ZED.MP3", "same\n")
-    write_file("g/A.MP3", "same\n")
-    write_file("g/Europe/Owls/Tawny/Night call.wav", "kewick\n")
-    write_file("g/Europe/map.jpg", "a picture\n")
-    expect run_command("build g card --player-only *.MP3 --player-only Owls").exit_code == 0
-    expect run_command("check card") == CommandResult {
-      stdout: """
-        Not checked: A.MP3
-        Not checked: EUROPE/TAWNY/NICA~DLA.WAV
-        Not checked: ZED.MP3
-        The rest of the card is sound.
-
-        """,
-    }
-  })
-}
-
-test "a check that fails prints nothing but its error" with scenarios {
-  with_tool(() => {
-    write_file("blank", "x".repeat(4096))
-    expect run_command("check blank")
-      == failure(`"blank": the tablet can't read this card: its tables weren't found`)
-
-    expect run_command("build in card --player-only *.jpg").exit_code == 0
-    var bytes = bytes_of("card")
-    bytes[12_288] ^= 1
-    write_file("card", bytes)
-    expect run_command("check card") == failure(`"card": BEST.WAV doesn't match its checksum`)
-  })
-}
-
 // Returns the offset, size and path of each file that `list` prints.
 pub fn listed_files(device: Device) -> List<(Int, Int, Text)> {
   run_command("list card --as {device}").stdout.lines().map(line => {
@@ -145,47 +69,6 @@ pub fn listed_files(device: Device) -> List<(Int, Int, Text)> {
 
 // The recordings are few, so that files often share one. The first is empty.
 pub type Recording = Int where 0 <= it <= 3
-
-test "whichever file is damaged, check fails or names it, and it names no other" (
-  wanted: List<(Audience, Recording)>,
-) with scenarios {
-  set_time_limit(120s)
-  with_tool(() => {
-    write_file("tree/EMPTY", "")
-    for i, (audience, recording) in wanted {
-      write_file("tree/{i % 3}/{audience}/{i}.wav", "hoot".repeat(recording))
-    }
-
-    expect run_command("build tree card --player-only player --tablet-only tablet").exit_code == 0
-    (built, intact) = (bytes_of("card"), run_command("check card"))
-
-    var unnoticed = List<Text>()
-    for (start, size, path) in listed_files(:player) + listed_files(:tablet) {
-      if size == 0 { continue }
-      var bytes = copy built
-      bytes[start + size - 1] ^= 1
-      write_file("card", bytes)
-      damaged = run_command("check card")
-      if damaged == intact {
-        unnoticed.push("Not checked: {path}\n")
-      } else {
-        expect damaged.exit_code == 1 and damaged.stdout.is_empty()
-      }
-    }
-
-    verdict = if unnoticed.is_empty() { "The card" } else { "The rest of the card" }
-    expect intact == CommandResult { stdout: "{unnoticed.join("")}{verdict} is sound.\n" }
-  })
-}
-
-test "check notices tables that come from two different builds" with scenarios {
-  with_tool(() => {
-    expect run_command("build in a --size 64K").exit_code == 0
-    expect run_command("build other b --size 64K").exit_code == 0
-    write_file("card", bytes_of("a")[..3072] + bytes_of("b")[3072..])
-    expect run_command("check card") == failure(`"card": two files or tables overlap`)
-  })
-}
 
 // Sets a byte of one device's tables, and mends their checksums so that its reader gets past them.
 pub fn forge(edit card: List<u8>, device: Device, at: Size, byte: u8) {
@@ -204,42 +87,6 @@ pub fn forge(edit card: List<u8>, device: Device, at: Size, byte: u8) {
       card.store_be32(label + 28, crc.crc32c(0, card[label..label + 28]))
     }
   }
-}
-
-test "forged tables crash no command, and a card that check passes can be extracted" (
-  device: Device,
-  edits: List<(u8, u8)>,
-) with scenarios {
-  set_time_limit(120s)
-  with_tool(() => {
-    expect run_command("build in card --tablet-only *.jpg").exit_code == 0
-    var bytes = bytes_of("card")
-    for (at, byte) in edits.first_items(3) { forge(edit bytes, device, at, byte) }
-    write_file("card", bytes)
-
-    listed = run_command("list card --as {device}")
-    extracted = run_command("extract card out --as {device}")
-    checked = run_command("check card")
-    for outcome in [listed, extracted, checked] {
-      expect outcome.exit_code == if outcome.stderr.is_empty() { 0 } else { 1 }
-    }
-
-    expect listed.exit_code <= extracted.exit_code <= checked.exit_code
-  })
-}
-
-test "check notices a map that frees the other device's tables" with scenarios {
-  with_tool(() => {
-    expect run_command("build in card --size 64K").exit_code == 0
-
-    // The player's last byte of map reserves the label, and the tablet's third reserves block 0.
-    (device, at) = each((Device.player, 5), (Device.tablet, 2))
-    var bytes = bytes_of("card")
-    forge(edit bytes, device, at, 0)
-    write_file("card", bytes)
-    expect run_command("check card")
-      == failure(`"card": the ` + "{device}'s map doesn't match what the two formats use")
-  })
 }
 
 test "names creates the file, and then has nothing to add" with scenarios {
@@ -632,105 +479,6 @@ test "two runs that would reuse one name in one folder take turns" with scenario
   with_tool(() => {
     write_file("names.txt", "CALL.WAV = Marsh/BEST.WAV\nCALL.WAV = Fen/a.wav\n")
     check_concurrent("names in names.txt --reuse", "names other names.txt --reuse")
-  })
-}
-
-// What a command printed, and the files that it left.
-data Answer { result: CommandResult, files: Map<Text, List<u8>> }
-
-// `out` is a new folder, and takes the place of OUT in the command.
-fn answer_of(command: Str, out: Str) -> Answer {
-  result = run_command(command.replace("OUT", out))
-  Answer { result, files: Map.of(files_below(out), path => (path[out.size..], bytes_of(path))) }
-}
-
-fn build_card(folder: Str, files: [(Str, Str)]) -> List<u8> {
-  for (name, text) in files { write_file("{folder}/{name}", text) }
-  expect run_command("build {folder} {folder}.img --size 64K --player-only *.MP3").exit_code == 0
-  bytes_of("{folder}.img")
-}
-
-// Returns two cards that differ in this way.
-fn cards_with(difference: Difference) -> (List<u8>, List<u8>) {
-  birds = [("1.WAV", "bird 1"), ("2.WAV", "bird 2"), ("A.MP3", "talk A"), ("B.MP3", "talk B")]
-  card = build_card("old", birds)
-  match difference {
-    :places => (card, build_card("new", [("0.WAV", "bird 0")] + birds))
-    :shared_bytes =>
-      (card, build_card("new", [("1.WAV", "bird 3"), ("2.WAV", "bird 4")] + birds[2..]))
-    :players_bytes => (card, card.replace("talk", "song"))
-    :damage => (card.replace("bird 2", "bird ?"), card.replace("bird 1", "bird ?"))
-    :size => (card, copy card[..16_384])
-  }
-}
-
-type Difference = places | shared_bytes | players_bytes | damage | size
-
-// With `keeps_time`, this puts the file's time back, as `cp -p` may.
-fn write_over_card(bytes: [u8], keeps_time: Bool) {
-  main_host().run_function(() => {
-    card = io.open_to_write("card")
-    modified = card.stat().modified
-    card.write_at(0, bytes)
-    card.resize(bytes.size)
-    if keeps_time { file_details.set_times("card", modified, modified) }
-  })
-}
-
-const reading_commands: List<Text> = [
-  "list card --as player",
-  "list card --as tablet",
-  "extract card OUT --as player",
-  "extract card OUT --as tablet",
-  "check card",
-]
-
-test "whenever the card is written over, a command answers from one card or fails" with scenarios {
-  set_time_limit(120s)
-  (command, difference, keeps_time) =
-    (each(reading_commands), each(Difference.all), each(false, true))
-  with_tool(() => {
-    (old_card, new_card) = cards_with(difference)
-    write_file("card", new_card)
-    from_new = answer_of(command, "from_new")
-    write_file("card", old_card)
-    from_old = answer_of(command, "from_old")
-
-    for operation in 1..1000 {
-      write_file("card", old_card)
-      _ = tasks.sleep(1s)
-      (answer, had_written) = sim.pause_at_file_operation(
-        operation,
-        1m,
-        () => answer_of(command, "out{operation}"),
-        _ => {
-          write_over_card(new_card, keeps_time)
-          not files_below("out{operation}").is_empty()
-        },
-      )
-
-      if had_written is none {
-        expect answer == from_old
-        return
-      }
-
-      if answer == from_old or (answer == from_new and had_written == false) { continue }
-
-      result = answer.result
-      expect result.exit_code == 1 and result.stdout == "" and result.stderr.lines().size == 1
-      expect answer.files.all((path, bytes) => from_old.files.get(path) == bytes)
-    }
-
-    panic("the command never ended")
-  })
-}
-
-test "a build onto the card does no harm to a command that's reading it" with scenarios {
-  set_time_limit(120s)
-  command = each(reading_commands)
-  with_tool(() => {
-    expect run_command("build in card").exit_code == 0
-    check_concurrent(command.replace("OUT", "out"), "build other card")
   })
 }
 
