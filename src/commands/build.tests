@@ -72,6 +72,38 @@ test "the report lists renamed entries, and accounts for every byte" with scenar
   })
 }
 
+test "the tablet's folders are lifted too, and the player may see nothing" with scenarios {
+  with_tool(() => {
+    write_file("g/1/2/3/4/5/6/7/8/9/hoot.wav", "hoo\n")
+    expect run_command("build g card --tablet-only *.wav") == CommandResult {
+      stdout: """
+        The player sees 0 files (0 bytes).
+        The tablet sees 1 file (4 bytes).
+        Storing each content once saved 0 bytes.
+
+        Renamed for the player (WREN): 0
+
+        Renamed for the tablet (HERON): 1
+          1/2/3/4/5/6/7/8/9/ -> 1/2/3/4/5/6/7/9/ (too deep)
+
+        Space                         bytes   share
+          files for both                  0    0.0%
+          files for the player only       0    0.0%
+          files for the tablet only       4    0.0%
+          player's tables                46    0.3%
+          tablet's tables and label     126    0.8%
+          padding after files         4,092   25.0%
+          padding after tables       11,092   67.7%
+          padding for alignment       1,024    6.3%
+          free                            0    0.0%
+        The whole card               16,384  100.0%
+          of which padding           16,208   98.9%
+
+        """,
+    }
+  })
+}
+
 test "hidden files and folders go on the card" with scenarios {
   with_tool(() => {
     write_file("tree/.calls/.rare/.hoot", "hoot")
@@ -103,6 +135,65 @@ test "recordings of one size and checksum aren't taken for copies" with scenario
 
 // Patterns
 
+fn write_mixed_guide() {
+  write_file("g/A.WAV", "twit twoo\n")
+  write_file("g/B.MP3", "beep\n")
+  write_file("g/Owls/hoot.wav", "twit twoo\n")
+  write_file("g/map.jpg", "a picture\n")
+}
+
+test "each device can have files of its own, and the map shows where they are" with scenarios {
+  with_tool(() => {
+    write_mixed_guide()
+    patterns = "--player-only *.MP3 --tablet-only *.jpg --tablet-only *.png"
+    expect run_command("build g card {patterns} --size 64K --map") == CommandResult {
+      stdout: """
+        The player sees 3 files (25 bytes).
+        The tablet sees 3 files (30 bytes).
+        Storing each content once saved 30 bytes.
+
+        Renamed for the player (WREN): 2
+          Owls/ -> OWLS/ (upper case)
+          Owls/hoot.wav -> OWLS/HOOT.WAV (upper case)
+
+        Renamed for the tablet (HERON): 0
+
+        Space                         bytes   share
+          files for both                 10    0.0%
+          files for the player only       5    0.0%
+          files for the tablet only      10    0.0%
+          player's tables               130    0.2%
+          tablet's tables and label     138    0.2%
+          padding after files        11,239   17.1%
+          padding after tables       10,996   16.8%
+          padding for alignment       2,048    3.1%
+          free                       40,960   62.5%
+        The whole card               65,536  100.0%
+          of which padding           24,283   37.1%
+
+        Offset   Bytes  Use
+             0     130  player's tables
+           130   2,942  padding after tables
+         3,072   1,024  padding for alignment
+         4,096      10  files for the tablet only: map.jpg
+         4,106   4,086  padding after files
+         8,192   1,024  padding for alignment
+         9,216       5  files for the player only: B.MP3
+         9,221   3,067  padding after files
+        12,288      10  files for both: A.WAV
+        12,298   4,086  padding after files
+        16,384  40,960  free
+        57,344     106  tablet's tables and label
+        57,450   3,990  padding after tables
+        61,440      32  tablet's tables and label
+        61,472   4,064  padding after tables
+
+        """,
+      stderr: "twocard: warning: no file matches *.png\n",
+    }
+  })
+}
+
 test "patterns that contradict each other are refused, and an idle one gets a warning"
     with scenarios {
   with_tool(() => {
@@ -112,6 +203,14 @@ test "patterns that contradict each other are refused, and an idle one gets a wa
 
     result = run_command("build in card --tablet-only *.jpg --tablet-only *.png")
     expect result.exit_code == 0 and result.stderr == "twocard: warning: no file matches *.png\n"
+  })
+}
+
+test "a folder for one device can't hold a file for the other" with scenarios {
+  with_tool(() => {
+    write_mixed_guide()
+    expect run_command("build g card --player-only Owls --tablet-only *.wav")
+      == failure("Owls/hoot.wav: matches both --player-only and --tablet-only")
   })
 }
 
@@ -150,6 +249,14 @@ test "a size is read just if its unit can't be taken for a power of 1,000" {
   expect read_size(prefix + each("", "i", "iB", "ib", "IB")) == 1 << power
   expect read_size(prefix + each("B", "b")) is none
   expect read_size("{1 << power}" + each("", "B", "b")) == 1 << power
+}
+
+test "the size that a refusal names allows for the patterns" with scenarios {
+  with_tool(() => {
+    write_mixed_guide()
+    expect run_command("build g card --player-only *.MP3 --tablet-only *.jpg --size 20K")
+      == failure("the files don't fit on a card of that size (--size 24576 would do)")
+  })
 }
 
 // Trees that are refused
@@ -212,6 +319,15 @@ test "build saves a card just if the tree has a file, however deep, empty or one
 
 fn not_a_card(path: Str) -> CommandResult {
   failure("\"{path}\": this file isn't a card, so it won't be replaced")
+}
+
+test "a recording in the tree is refused for where it is, and not for what it holds"
+    with scenarios {
+  with_tool(() => {
+    write_mixed_guide()
+    expect run_command("build g g/A.WAV")
+      == failure("the card can't be inside the folder that it's built from")
+  })
 }
 
 test "build typed for names leaves the names file alone" with scenarios {

@@ -46,6 +46,13 @@ test "extract overwrites nothing, and writes no damaged recording" with scenario
   })
 }
 
+test "extract won't write into the tree that the card was built from" with scenarios {
+  with_tool(() => {
+    expect run_command("build in card").exit_code == 0
+    expect run_command("extract card in --as player") == failure(`"in": the folder isn't empty`)
+  })
+}
+
 test "whichever write fails, extract leaves only whole files" with scenarios {
   with_tool(() => {
     expect run_command("build other card").exit_code == 0

@@ -230,6 +230,31 @@ test "a namesake has the same case, extension and kind, but needn't have the sam
   })
 }
 
+test "a namesake's name isn't reused if it's taken, or if another new entry changes less for it"
+    with scenarios {
+  with_tool(() => {
+    for name in ["Barn Owl.wav", "Night call.wav", "call.wav"] {
+      write_file("g/Coast/{name}", "Coast/{name}\n")
+    }
+
+    text = """
+      COAST = Coast/
+      OWL.WAV = Coast/Gone.wav
+      OWL.WAV = Marsh/Barn Owl.wav
+      CALL.WAV = Fen/Night call.wav
+      CALL.WAV = Moor/call.wav
+
+      """
+    added = """
+      BAOW~2C3.WAV = Coast/Barn Owl.wav
+      NICA~CE3.WAV = Coast/Night call.wav
+      CALL.WAV = Coast/call.wav
+
+      """
+    expect_to_add("--reuse", text, added)
+  })
+}
+
 // Saving
 
 test "whatever fails, the names file is as it was or has all the new lines" with scenarios {

@@ -35,6 +35,17 @@ test "build points out a line with spaces and a comment, but not one whose path 
   })
 }
 
+test "a line that fits two entries names the first, even after a byte-order mark and before CRLF"
+    with scenarios {
+  with_tool(() => {
+    write_file("g/Song", "Song\n")
+    write_file("g/Song #2", "Song #2\n")
+    write_file("names.txt", "\u{feff}HOOT.WAV = Song #2 # best\r\n")
+    expect run_command("names g names.txt")
+      == CommandResult { stdout: "SONG = Song\nSO2~GHE = Song #2\n", stderr: warning(1, "Song") }
+  })
+}
+
 // Whether a line's path is this one with extra spaces or a comment, by trying each number of spaces
 // on each side.
 fn is_slip_for(written: Str, path: Str) -> Bool {
