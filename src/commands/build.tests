@@ -214,6 +214,18 @@ test "a folder for one device can't hold a file for the other" with scenarios {
   })
 }
 
+test "build and names warn of an idle pattern before they refuse a file that two patterns match"
+    with scenarios {
+  with_tool(() => {
+    command = each("build in card", "names in names.txt")
+    expect run_command(
+      "{command} --player-only Owls --tablet-only *.jpg --tablet-only *.png"
+    ).stderr
+      == "twocard: warning: no file matches *.png\n"
+        + "twocard: Owls/photo.jpg: matches both --player-only and --tablet-only\n"
+  })
+}
+
 // --size
 
 test "--size sets the card's size" with scenarios {

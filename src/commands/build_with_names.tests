@@ -1,5 +1,8 @@
 // Tests of `build --names`. Those of its warnings are in warnings.tests.
-import server/scenarios { CommandResult, read_file, read_file_bytes, run_command, write_file }
+import io
+import server/scenarios {
+  CommandResult, main_host, read_file, read_file_bytes, run_command, write_file,
+}
 import ../main { bytes_of, failure, listed_files, with_tool, without_lines, write_this_years_guide }
 
 test "build gives each of the player's entries the name on its line" with scenarios {
@@ -130,5 +133,40 @@ test "build needs a line for each of the player's entries, and for no other" wit
 
     expect run_command("build g card --names names.txt --tablet-only [ADW]*").exit_code == 0
     expect listed_files(:player).map(file => file.2) == ["ROBIN.WAV"]
+  })
+}
+
+// Each run mends the fault that the one before it reported, and has as many of the later ones as it
+// can.
+test "of several faults, build reports the one that's first in a fixed order" with scenarios {
+  with_tool(() => {
+    main_host().run_function(() => io.make_folders("empty"))
+    for path in ["in/bad.txt", "bad.txt", "notes.txt"] { write_file(path, "not a line\n") }
+    write_file("good.txt", "")
+
+    for (arguments, message) in [
+      ("nowhere in/bad.txt --names in/bad.txt", `"nowhere": no such file or folder`),
+      (
+        "in in/bad.txt --names in/bad.txt",
+        "the card can't be inside the folder that it's built from",
+      ),
+      (
+        "in notes.txt --names in/bad.txt",
+        "the names file can't be inside the folder that it names",
+      ),
+      ("empty bad.txt --names bad.txt", "the names file can't be the card"),
+      (
+        "empty notes.txt --names bad.txt",
+        `line 1 of the names file: expected a name, then " = ", and then a path`,
+      ),
+      (
+        "empty notes.txt --names good.txt",
+        `"notes.txt": this file isn't a card, so it won't be replaced`,
+      ),
+      ("empty card --names good.txt", `"empty": there are no files in this folder`),
+    ] {
+      // A refusal also comes before the warning of an idle pattern.
+      expect run_command("build {arguments} --tablet-only *.png") == failure(message)
+    }
   })
 }
