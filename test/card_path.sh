@@ -1,6 +1,7 @@
 #!/bin/sh
 # Gives build each kind of thing as its CARD, on a real disk.
 set -e
+. "$(dirname "$0")/helpers.sh"
 
 mkdir guide folder
 echo hoot > guide/hoot.wav
@@ -9,25 +10,29 @@ cp names.txt before
 ln -s names.txt link
 mkfifo pipe
 
-refused() {
-  status=0
-  "$PROGRAM" build guide "$1" > report 2> error || status=$?
-  test "$status" = 1
-  grep -q "$2" error
-  test ! -s report
-}
+build() { "$PROGRAM" build guide "$1"; }
 
-refused names.txt "isn't a card"
-refused link "isn't a card"
+refused "isn't a card" build names.txt
+refused "isn't a card" build link
 cmp before names.txt
 
-refused folder "it's a folder"
-refused pipe "it's a pipe, a socket or a device"
-refused /dev/zero "it's a pipe or a device"
-refused names.txt/card "it isn't a folder"
-refused nowhere/card "no such file or folder"
+refused "it's a folder" build folder
+refused "it's a pipe, a socket or a device" build pipe
+refused "it's a pipe or a device" build /dev/zero
+refused "it isn't a folder" build names.txt/card
+refused "no such file or folder" build nowhere/card
 
 # This gives the report and no card.
-"$PROGRAM" build guide /dev/null > dry_report
-"$PROGRAM" build guide card > report
+build /dev/null > dry_report
+build card > report
 cmp report dry_report
+
+# A link can't put the card inside the tree, even if it leads to nothing yet.
+ln -s guide/new_card inside
+refused "can't be inside" build inside
+test ! -e guide/new_card
+
+# One that leads elsewhere is followed.
+ln -s linked_card outside
+build outside > report
+cmp card linked_card

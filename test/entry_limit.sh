@@ -1,6 +1,7 @@
 #!/bin/sh
 # Builds a tree that gives each device just 250,000 entries, and then trees with more.
 set -e
+. "$(dirname "$0")/helpers.sh"
 
 # These are 249,999 entries. Each device also gets one file of its own.
 python3 - <<'END'
@@ -40,25 +41,22 @@ cmp names.txt added
 awk '{ print "twocard: warning: line " NR " of the names file may be meant for " $3 }' names.txt |
   cmp - warnings
 
-refused() {
+too_many() {
   message="the $1 would have $2 entries (files and folders), and the limit is 250,000"
   shift 2
-  status=0
-  build "$@" > report 2> error || status=$?
-  test "$status" = 1
+  refused "$message" build "$@"
   test "$(cat error)" = "twocard: $message"
-  test ! -s report
   cmp card before
 }
 
 touch guide/2.MP3
-refused player 250,001
-refused player 250,001 --names names.txt
+too_many player 250,001
+too_many player 250,001 --names names.txt
 
 # No size would do, so none is suggested.
 mv guide/2.MP3 guide/2.JPG
-refused tablet 250,001 --size 64K
+too_many tablet 250,001 --size 64K
 
 # The player is named even if the tablet is further over.
 touch guide/2.MP3 guide/3.JPG
-refused player 250,001
+too_many player 250,001

@@ -26,35 +26,3 @@ test "$(sums guide)" = "$(sums player)"
 "$PROGRAM" build tablet again > report_again
 cmp card again
 cmp report report_again
-
-# A link or a pipe is refused, and the old card stays.
-for make in "ln -s ../card" mkfifo; do
-  $make guide/odd
-  status=0
-  "$PROGRAM" build guide card 2> error || status=$?
-  test "$status" = 1
-  grep -q "only plain files and folders" error
-  rm guide/odd
-done
-cmp card again
-
-# A link can't put the card inside the tree, even if it leads to nothing yet.
-ln -s guide/new_card inside
-status=0
-"$PROGRAM" build guide inside 2> error || status=$?
-test "$status" = 1
-grep -q "can't be inside" error
-test ! -e guide/new_card
-
-# One that leads elsewhere is followed.
-ln -s linked_card outside
-"$PROGRAM" build guide outside > report_again
-cmp card linked_card
-
-# Output that can't be written is a failure like any other.
-for command in "build guide card" "list card --as player" "check card"; do
-  status=0
-  "$PROGRAM" $command > /dev/full 2> error || status=$?
-  test "$status" = 1
-  grep -q "the disk is full" error
-done

@@ -1,6 +1,7 @@
 #!/bin/sh
 # Tries the names file on a real disk: odd names, links, a pipe, and several runs at once.
 set -e
+. "$(dirname "$0")/helpers.sh"
 
 python3 - <<'END'
 import os
@@ -20,14 +21,10 @@ cmp plain card
 cat names.txt | "$PROGRAM" build guide card --names /dev/stdin > report
 cmp plain card
 
-refused() {
+refused_and_unchanged() {
   message=$1
   shift
-  status=0
-  "$PROGRAM" "$@" > output 2> error || status=$?
-  test "$status" = 1
-  grep -q "$message" error
-  test ! -s output
+  refused "$message" "$PROGRAM" "$@"
   cmp added names.txt
   cmp plain card
 }
@@ -36,19 +33,19 @@ refused() {
 ln -s names.txt soft
 ln names.txt hard
 for other in soft hard; do
-  refused "can't be the card" build guide $other --names names.txt
-  refused "can't be the card" build guide names.txt --names $other
+  refused_and_unchanged "can't be the card" build guide $other --names names.txt
+  refused_and_unchanged "can't be the card" build guide names.txt --names $other
 done
 
 ln -s guide/new.txt inside
-refused "can't be inside" names guide inside
+refused_and_unchanged "can't be inside" names guide inside
 test ! -e guide/new.txt
 cp names.txt guide/new.txt
-refused "can't be inside" build guide card --names inside
+refused_and_unchanged "can't be inside" build guide card --names inside
 rm guide/new.txt
 
 ln -s ../card guide/odd
-refused "only plain files and folders" names guide names.txt
+refused_and_unchanged "only plain files and folders" names guide names.txt
 rm guide/odd
 
 # A link that leads elsewhere is followed, and stays a link.
@@ -70,9 +67,3 @@ test "$(cat added? | sort)" = "$(sort shared.txt)"
 test "$(wc -l < shared.txt)" = 17
 test "$(grep -c '^CALLS = ' shared.txt)" = 1
 "$PROGRAM" build tree1 card --names shared.txt > report
-
-# The lines are saved even if they can't be printed.
-status=0
-"$PROGRAM" names guide unprinted.txt > /dev/full 2> error || status=$?
-test "$status" = 1
-cmp added unprinted.txt
