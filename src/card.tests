@@ -1,38 +1,35 @@
-import ./contents { Fingerprint }
 import ./device { Audience }
-
-fn file(path: Str, audience: Audience, size: Size, flavor: u8 = 0) -> Scanned {
-  Scanned { path, audience, fingerprint: Fingerprint { size, digest: [flavor; 32], checksum: 7 } }
-}
+import ./samples { numbered_files, scanned }
 
 fn starts(card: Card, device: Device) -> List<Int> {
   card.view(device).volume.records.filter_map(record => record.file.map(found => Int(found.start)))
 }
 
 test "the same bytes are stored once, even if each device knows them by another name" {
-  card = plan([file("a", :player, 10), file("b", :tablet, 10), file("c", :both, 10, 1)], none)
+  card =
+    plan([scanned("a", :player, 10), scanned("b", :tablet, 10), scanned("c", :both, 10, 1)], none)
   expect card.merged.contents.map(content => content.audience) == [:both, :both]
   expect starts(card, :player) == [12_288, 24_576] and starts(card, :tablet) == [12_288, 24_576]
 }
 
 test "an empty file takes no room" {
-  card = plan([file("a", :both, 0)], none)
+  card = plan([scanned("a", :both, 0)], none)
   expect card.layout.regions.size == 3 and starts(card, each(Device.all)) == [0]
 }
 
 test "only the tablet can have a file of 4 GiB" {
   set_time_limit(120s)
-  expect plan([file("a", :both, (1 << 32) - 1)], none).layout.size > 1 << 32
-  expect plan([file("a", each(:both, :player), 1 << 32)], none) fails :file_too_large("a")
-  expect starts(plan([file("a", :tablet, 1 << 32)], none), :tablet).size == 1
-  expect plan([file("a", :tablet, 1 << 41)], none) fails :tree_too_large
+  expect plan([scanned("a", :both, (1 << 32) - 1)], none).layout.size > 1 << 32
+  expect plan([scanned("a", each(:both, :player), 1 << 32)], none) fails :file_too_large("a")
+  expect starts(plan([scanned("a", :tablet, 1 << 32)], none), :tablet).size == 1
+  expect plan([scanned("a", :tablet, 1 << 41)], none) fails :tree_too_large
 }
 
 test "a card has the size that was asked for, or the refusal names one that works" (
   wanted: List<(Audience, u16)>,
   blocks: u8,
 ) {
-  files = List.filled_by(wanted.size, i => file("{i}", wanted[i].0, wanted[i].1))
+  files = numbered_files(wanted.map(((audience, size)) => (audience, Size(size))))
   size = Int(blocks) * 4096
   card = plan(files, size) catch :card_too_small(needed) {
     expect needed > size and plan(files, needed).layout.size == needed
@@ -46,10 +43,12 @@ test "the player's names don't depend on the files' bytes, or on the tablet's ow
   takes: List<(u16, u8)>,
   photos: List<u8>,
 ) {
-  recorded =
-    List.filled_by(takes.size, i => file("Owls/dawn song {i}.wav", :both, takes[i].0, takes[i].1))
-  silent = recorded.map(each => file(each.path, :both, 0))
-  others = List.filled_by(photos.size, i => file("Owls/Dawn Song {i}.wav", :tablet, photos[i]))
+  recorded = List.filled_by(
+    takes.size,
+    i => scanned("Owls/dawn song {i}.wav", :both, takes[i].0, takes[i].1),
+  )
+  silent = recorded.map(each => scanned(each.path, :both, 0))
+  others = List.filled_by(photos.size, i => scanned("Owls/Dawn Song {i}.wav", :tablet, photos[i]))
   expect plan(recorded + others, none).player.volume.paths()
     == plan(silent, none).player.volume.paths()
 }

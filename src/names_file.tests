@@ -1,7 +1,8 @@
 import random
 import ./card { Card }
-import ./contents { Fingerprint, Scanned }
+import ./contents { Scanned }
 import ./device { Audience }
+import ./samples { name_on, path_on, scanned }
 import ./volume
 
 fn file(source: Str) -> Wish { Wish { source, is_folder: false } }
@@ -73,8 +74,7 @@ fn for_both(paths: [Str]) -> List<SourceFile> {
 
 test "new lines are in the byte order of their paths as spelled" {
   lines = parse("").lines_to_add(for_both(["a0", "a/z", "a.b", "a\n", "a]", "B"])).lines()
-  expect lines.map(line => line.cut_text(" = ").1 else "")
-    == ["B", "a.b", "a/", "a/z", "a0", `a\u{a}`, "a]"]
+  expect lines.map(line => path_on(line)) == ["B", "a.b", "a/", "a/z", "a0", `a\u{a}`, "a]"]
 }
 
 test "the line that's added for any name is read back" (start: Text, bytes: List<u8>) {
@@ -105,10 +105,7 @@ fn change_tree(edit tree: List<Scanned>, path: Str, audience: Audience?) {
   tree.retain(
     other => not "{other.path}/".starts_with("{path}/") and not path.starts_with("{other.path}/")
   )
-  if audience is some(devices) {
-    fingerprint = Fingerprint { size: 1000 * path.size, digest: [0; 32], checksum: 0 }
-    tree.push(Scanned { path, audience: devices, fingerprint })
-  }
+  if audience is some(devices) { tree.push(scanned(path, devices, 1000 * path.size)) }
 }
 
 // What the `names` command makes of a file's text.
@@ -156,7 +153,7 @@ test "a new file gives the same card as none, and an edited one changes only the
   expect unedited.player.volume == plain.player.volume
 
   // The edit numbers the entries from the last one, and turns the lines around.
-  paths = text.lines().reversed().map(line => line.cut_text(" = ").1 else "")
+  paths = text.lines().reversed().map(line => path_on(line))
   edited_text = List.filled_by(paths.size, i => "{i} = {paths[i]}\n").join("")
   edited = card.plan(tree, none, parse(edited_text))
   for entry in edited.player.entries[1..] {
@@ -291,9 +288,6 @@ fn crowded_guide(seed: u64) -> (List<Text>, List<SourceFile>) {
 
   (lines, contents.merge(tree).files)
 }
-
-fn name_on(line: Str) -> Str { line.cut_text(" = ").0 }
-fn path_on(line: Str) -> Str { line.cut_text(" = ").1 else panic("can't read {line}") }
 
 // The last part as it's spelled, with its slash if it's a folder's.
 fn ending_of(path: Str) -> Str { path[(path.trim_suffix("/").find_last('/') else -1) + 1..] }

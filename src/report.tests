@@ -1,10 +1,7 @@
 import system
-import ./contents { Fingerprint, Scanned }
+import ./samples { scanned }
 
-fn card_of(paths: [Text]) -> Card {
-  fingerprint = Fingerprint { size: 1, digest: [0; 32], checksum: 0 }
-  card.plan(paths.map(path => Scanned { path, audience: :both, fingerprint }), none)
-}
+fn card_of(paths: [Text]) -> Card { card.plan(paths.map(path => scanned(path, :both, 1)), none) }
 
 fn listed(volume: Volume) -> Text {
   var whole = ""
@@ -85,11 +82,7 @@ test "a listing is one table, in the order of the printed paths" (
   sizes = Map.of(wanted, ((parts, size)) => ("a{parts.map(part => part.text).join("")}", size))
   files = sizes
     .filter((path, _) => not sizes.any((other, _) => other.starts_with("{path}/")))
-    .map((path, size) => Scanned {
-      path,
-      audience: :both,
-      fingerprint: Fingerprint { size, digest: [0; 32], checksum: 0 },
-    })
+    .map((path, size) => scanned(path, :both, size))
 
   planned = card.plan(files, none)
   expect listed(planned.view(device).volume) == listed_as_one_table(planned.view(device).volume)

@@ -1,4 +1,5 @@
 // Inputs that the tests of several modules share.
+import ./contents { Fingerprint, Scanned }
 import ./device { Audience, Device }
 import ./layout { Item, Layout }
 import ./unit_map
@@ -39,3 +40,17 @@ pub fn records(checksum: u32? = none) -> List<Record> {
 pub fn volume_of(device: Device, records: [Record]) -> Volume {
   Volume(device, card_size, unit_map.decode([1, 2, 3, 4]), records)
 }
+
+// A file with a made-up fingerprint. Those of one size and flavor count as having the same bytes.
+pub fn scanned(path: Str, audience: Audience, size: Size, flavor: u8 = 0) -> Scanned {
+  Scanned { path, audience, fingerprint: Fingerprint { size, digest: [flavor; 32], checksum: 7 } }
+}
+
+// Files whose paths are 0, 1, 2 and so on.
+pub fn numbered_files(wanted: [(Audience, Size)]) -> List<Scanned> {
+  List.filled_by(wanted.size, i => scanned("{i}", wanted[i].0, wanted[i].1))
+}
+
+// The two sides of a names file's line.
+pub fn name_on(line: Str) -> Str { line.cut_text(" = ").0 }
+pub fn path_on(line: Str) -> Str { line.cut_text(" = ").1 else panic("can't read {line}") }

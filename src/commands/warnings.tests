@@ -2,6 +2,7 @@
 import random
 import server/scenarios { CommandResult, read_file, run_command, write_file }
 import ../main { with_tool, without_lines }
+import ../samples { path_on }
 import ../spelling
 
 fn warning(line: Int, path: Str) -> Text {
@@ -99,9 +100,8 @@ test "names and build warn of just the lines that may be meant for an entry that
     written = write_slippery_guide(seed)
     write_file("g/Y/tablet", "")
     options = "--tablet-only tablet"
-    entries = run_command("names g all.txt {options}").stdout
-      .lines()
-      .map(line => copy line.cut_text(" = ").1 else panic("can't read {line}"))
+    entries =
+      run_command("names g all.txt {options}").stdout.lines().map(line => copy path_on(line))
 
     var text = "", warnings = ""
     for i, path in written {
