@@ -94,7 +94,7 @@ pub spec fn points_to(
 pub spec fn follows(entries: [Entry], file: NamesFile) -> Bool {
   entries.size >= 1 and entries[0].source == "" and every i in 1..entries.size {
     directory.is_in_its_folder(:player, entries, i)
-      and file.names.get(entries[i].wish()) == entries[i].name
+      and file.names.get(entries[i].tree_path()) == entries[i].name
   }
 }
 
@@ -176,7 +176,7 @@ pub fn plan(take files: List<Scanned>, size: CardSize?, chosen: NamesFile? = non
   claim if fails :unnamed(count, _) {
     player_entries = entries_for(:player, contents.merge(by_path(old files)).files, chosen)
     chosen is some(file)
-      and count == player_entries[1..].count(entry => not file.names.has(entry.wish()))
+      and count == player_entries[1..].count(entry => not file.names.has(entry.tree_path()))
       and count > 0
   }
 
@@ -205,7 +205,7 @@ pub fn plan(take files: List<Scanned>, size: CardSize?, chosen: NamesFile? = non
   if tablet.size - 1 > max_entries { fail :too_many_entries(:tablet, tablet.size - 1) }
 
   if chosen is some(file) {
-    unnamed = file.unnamed(player).map(entry => names_file.spelled_path(entry.wish()))
+    unnamed = file.unnamed(player).map(entry => names_file.spelled_path(entry.tree_path()))
     if unnamed.min() is some(first) { fail :unnamed(unnamed.size, first) }
   }
 

@@ -2,7 +2,8 @@
 part proofs/directory
 
 import ./device { Audience, Device }
-import ./names { Change, Wish }
+import ./names { Change }
+import ./tree_path { TreePath }
 
 // `path` is relative to the top of the tree. Files with the same bytes have the same `content`.
 pub data SourceFile { path: Text, audience: Audience, content: Size }
@@ -19,11 +20,11 @@ pub data Entry {
 // Returns the root and then every entry below it, sorted by parent and then by name, so that each
 // folder's entries are together. A folder that would hold nothing for this device is left out.
 // An entry gets the name that `chosen` has for it, and those that have none are named by the rules.
-pub fn plan(device: Device, files: [SourceFile], chosen: Map<Wish, Text> = Map()) -> List<Entry>
+pub fn plan(device: Device, files: [SourceFile], chosen: Map<TreePath, Text> = Map()) -> List<Entry>
     uses nothing {
   // Each file that's meant for the device has one entry, with its own content, and no other file
   // has.
-  claim every path: Text { files_at(result, path) == meant_at(files, device, path) }
+  claim every source: Text { files_at(result, source) == meant_at(files, device, source) }
   claim every entry in result {
     if entry.content is some(content) {
       any file in files {
@@ -52,8 +53,8 @@ pub fn plan(device: Device, files: [SourceFile], chosen: Map<Wish, Text> = Map()
   var parent: Size = 0
   while parent < entries.size {
     invariant entries.size >= 1 and entries[0].source == ""
-    invariant every path: Text {
-      files_at(entries, path) + waiting_at(members, path) == meant_at(files, device, path)
+    invariant every source: Text {
+      files_at(entries, source) + waiting_at(members, source) == meant_at(files, device, source)
     }
 
     invariant every entry in entries {
@@ -69,9 +70,9 @@ pub fn plan(device: Device, files: [SourceFile], chosen: Map<Wish, Text> = Map()
       is_listed(members, folder) or any i in parent..entries.size { entries[i].source == folder }
     }
 
-    if members.swap_remove(entries[parent].source) is some(wishes) {
+    if members.swap_remove(entries[parent].source) is some(paths) {
       reserved_here = reserved.get(entries[parent].source) else Set()
-      add_folder(edit entries, device, parent, wishes, content_of, chosen, reserved_here)
+      add_folder(edit entries, device, parent, paths, content_of, chosen, reserved_here)
     }
 
     parent += 1
@@ -87,53 +88,53 @@ fn add_folder(
   edit entries: List<Entry>,
   device: Device,
   parent: Size,
-  take wishes: List<Wish>,
+  take paths: List<TreePath>,
   content_of: Map<Text, Size>,
-  chosen: Map<Wish, Text>,
+  chosen: Map<TreePath, Text>,
   reserved: Set<Text>,
 ) {
   claim (old entries).is_prefix_of(entries)
-  claim every path: Text {
-    files_at(entries, path)
-      == files_at(old entries, path)
-        + (old wishes).count_of(Wish { source: path, is_folder: false })
+  claim every source: Text {
+    files_at(entries, source)
+      == files_at(old entries, source)
+        + (old paths).count_of(TreePath { text: source, is_folder: false })
   }
 
-  claim every wish in old wishes {
-    any i in old entries.size..entries.size { entries[i].source == wish.source }
+  claim every path in old paths {
+    any i in old entries.size..entries.size { entries[i].source == path.text }
   }
 
   claim every i in old entries.size..entries.size {
     entries[i].parent == parent
-      and (old wishes).has(entries[i].wish())
+      and (old paths).has(entries[i].tree_path())
       and (entries[i].content is none or content_of.get(entries[i].source) == entries[i].content)
   }
 
   claim every i in old entries.size..entries.size {
-    match chosen.get(entries[i].wish()) {
+    match chosen.get(entries[i].tree_path()) {
       some(name) => entries[i].name == name
       none => not reserved.has(entries[i].name)
     }
   }
 
-  var named = names.assign_around(device, wishes, chosen, reserved)
+  var named = names.assign_around(device, paths, chosen, reserved)
   named.sort_by(entry => entry.name[..])
   for at, entry in named {
     invariant (old entries).is_prefix_of(entries) and entries.size == old entries.size + at
     invariant every i in old entries.size..entries.size {
       entries[i].parent == parent
-        and entries[i].wish() == named[i - old entries.size].wish
+        and entries[i].tree_path() == named[i - old entries.size].path
         and entries[i].name == named[i - old entries.size].name
         and (entries[i].content is none or content_of.get(entries[i].source) == entries[i].content)
     }
 
-    invariant every path: Text {
-      files_at(entries, path)
-        == files_at(old entries, path)
-          + named[..at].map(done => done.wish).count_of(Wish { source: path, is_folder: false })
+    invariant every source: Text {
+      files_at(entries, source)
+        == files_at(old entries, source)
+          + named[..at].map(done => done.path).count_of(TreePath { text: source, is_folder: false })
     }
 
-    (source, is_folder) = (entry.wish.source, entry.wish.is_folder)
+    (source, is_folder) = (entry.path.text, entry.path.is_folder)
     entries.push(Entry {
       parent,
       name: entry.name,
@@ -150,77 +151,78 @@ fn add_folder(
 }
 
 // How many of the entries are for a file with this path in the source tree.
-pub spec fn files_at(entries: [Entry], path: Str) -> Int {
-  entries.count(entry => entry.content is not none and entry.source == path)
+pub spec fn files_at(entries: [Entry], source: Str) -> Int {
+  entries.count(entry => entry.content is not none and entry.source == source)
 }
 
-pub spec fn meant_at(files: [SourceFile], device: Device, path: Str) -> Int {
-  files.count(file => file.audience.includes(device) and file.path == path)
+pub spec fn meant_at(files: [SourceFile], device: Device, source: Str) -> Int {
+  files.count(file => file.audience.includes(device) and file.path == source)
 }
 
-pub fn Entry.wish(self) -> Wish { Wish { source: @source, is_folder: @content is none } }
+pub fn Entry.tree_path(self) -> TreePath { TreePath { text: @source, is_folder: @content is none } }
 
 pub spec fn is_in_its_folder(device: Device, entries: [Entry], at: Int) -> Bool {
   0 <= at < entries.size
     and entries[at].parent < at
-    and is_folder_of(device, entries[entries[at].parent].source, entries[at].wish())
+    and is_folder_of(device, entries[entries[at].parent].source, entries[at].tree_path())
 }
 
-pub spec fn respects(device: Device, chosen: Map<Wish, Text>, entry: Entry) -> Bool {
-  match chosen.get(entry.wish()) {
+pub spec fn respects(device: Device, chosen: Map<TreePath, Text>, entry: Entry) -> Bool {
+  match chosen.get(entry.tree_path()) {
     some(name) => entry.name == name
-    none => every wish, name in chosen {
-      name != entry.name or folder_on_card(device, wish) != folder_on_card(device, entry.wish())
+    none => every path, name in chosen {
+      name != entry.name
+        or folder_on_card(device, path) != folder_on_card(device, entry.tree_path())
     }
   }
 }
 
-spec fn is_folder_of(device: Device, folder: Str, wish: Wish) -> Bool {
-  folder == folder_on_card(device, wish)
+spec fn is_folder_of(device: Device, folder: Str, path: TreePath) -> Bool {
+  folder == folder_on_card(device, path)
 }
 
 // Returns the device's files and folders, without naming them.
-pub fn wishes_of(device: Device, files: [SourceFile]) -> List<Wish> {
+pub fn tree_paths(device: Device, files: [SourceFile]) -> List<TreePath> {
   group_by_folder(device, files.filter(file => file.audience.includes(device))).values().join([])
 }
 
 // Returns what each folder holds on the card, by the folder's path in the source tree.
-fn group_by_folder(device: Device, files: [SourceFile]) -> Map<Text, List<Wish>> {
-  claim every path: Text {
-    waiting_at(result, path) == files.count(file => file.path == path)
+fn group_by_folder(device: Device, files: [SourceFile]) -> Map<Text, List<TreePath>> {
+  claim every source: Text {
+    waiting_at(result, source) == files.count(file => file.path == source)
   }
 
   claim is_grouped(device, result)
   claim every folder, _ in result { folder.is_empty() or is_listed(result, folder) }
 
-  var members = Map<Text, List<Wish>>()
+  var members = Map<Text, List<TreePath>>()
   for at, file in files {
-    invariant every path: Text {
-      waiting_at(members, path) == files[..at].count(done => done.path == path)
+    invariant every source: Text {
+      waiting_at(members, source) == files[..at].count(done => done.path == source)
     }
 
     invariant is_grouped(device, members)
     invariant every folder, _ in members { folder.is_empty() or is_listed(members, folder) }
 
-    var wish = Wish { source: file.path, is_folder: false }
+    var path = TreePath { text: file.path, is_folder: false }
     loop {
-      invariant if wish.is_folder { not wish.source.is_empty() } else { wish.source == file.path }
-      invariant every path: Text {
-        waiting_at(members, path)
-          == files[..at].count(done => done.path == path)
-            + if wish.is_folder and file.path == path { 1 } else { 0 }
+      invariant if path.is_folder { not path.text.is_empty() } else { path.text == file.path }
+      invariant every source: Text {
+        waiting_at(members, source)
+          == files[..at].count(done => done.path == source)
+            + if path.is_folder and file.path == source { 1 } else { 0 }
       }
 
       invariant is_grouped(device, members)
       invariant every each, _ in members {
-        each.is_empty() or is_listed(members, each) or (wish.is_folder and each == wish.source)
+        each.is_empty() or is_listed(members, each) or (path.is_folder and each == path.text)
       }
 
-      folder: Text = folder_on_card(device, wish)
+      folder: Text = folder_on_card(device, path)
       is_known = members.has(folder)
-      members.get_or_insert(folder, []).push(wish)
+      members.get_or_insert(folder, []).push(path)
       if is_known or folder.is_empty() { break }
-      wish = Wish { source: folder, is_folder: true }
+      path = TreePath { text: folder, is_folder: true }
     }
   }
 
@@ -228,31 +230,31 @@ fn group_by_folder(device: Device, files: [SourceFile]) -> Map<Text, List<Wish>>
 }
 
 // Returns the names that were chosen in each folder, even for entries that are gone.
-fn reserved_by_folder(device: Device, chosen: Map<Wish, Text>) -> Map<Text, Set<Text>> {
-  claim every wish, name in chosen {
-    result.get(folder_on_card(device, wish)) is some(in_folder) and in_folder.has(name)
+fn reserved_by_folder(device: Device, chosen: Map<TreePath, Text>) -> Map<Text, Set<Text>> {
+  claim every path, name in chosen {
+    result.get(folder_on_card(device, path)) is some(in_folder) and in_folder.has(name)
   }
 
   var reserved = Map<Text, Set<Text>>()
-  for wish, name in chosen {
-    reserved.get_or_insert(folder_on_card(device, wish), Set()).add(name)
+  for path, name in chosen {
+    reserved.get_or_insert(folder_on_card(device, path), Set()).add(name)
   }
 
   reserved
 }
 
 // A file always stays in its own folder. A folder that's too deep moves up to the deepest level.
-pub fn folder_on_card(device: Device, wish: Wish) -> Text {
-  claim result.is_empty() or wish.source.starts_with(result + "/")
-  claim wish.is_folder or every at in result.size + 1..wish.source.size { wish.source[at] != '/' }
+pub fn folder_on_card(device: Device, path: TreePath) -> Text {
+  claim result.is_empty() or path.text.starts_with(result + "/")
+  claim path.is_folder or every at in result.size + 1..path.text.size { path.text[at] != '/' }
 
-  parts = wish.source.split('/').list()
-  depth = if wish.is_folder { min(parts.size, device.max_depth) } else { parts.size }
-  proof parts_rejoin(wish.source, wish.source.parts('/'), "/")
-  proof parts_have_no_slash(wish.source)
+  parts = path.text.split('/').list()
+  depth = if path.is_folder { min(parts.size, device.max_depth) } else { parts.size }
+  proof parts_rejoin(path.text, path.text.parts('/'), "/")
+  proof parts_have_no_slash(path.text)
   prove depth == 1
-      or wish.source == parts[..depth - 1].join("/") + "/" + parts[depth - 1..].join("/") by {
-    if depth > 1 { join_splits(wish.source.parts('/'), depth - 1) }
+      or path.text == parts[..depth - 1].join("/") + "/" + parts[depth - 1..].join("/") by {
+    if depth > 1 { join_splits(path.text.parts('/'), depth - 1) }
   }
 
   parts[..depth - 1].join("/")

@@ -13,7 +13,7 @@ fn path_on_card(entries: [Entry], at: Size) -> Text {
 fn paths_on_card(
   device: Device,
   files: [SourceFile],
-  chosen: Map<Wish, Text> = Map(),
+  chosen: Map<TreePath, Text> = Map(),
 ) -> List<Text> {
   entries = plan(device, files, chosen)
   List.filled_by(entries.size - 1, i => path_on_card(entries, i + 1))
@@ -53,11 +53,11 @@ test "a folder that holds nothing for a device is left out" {
 }
 
 // A path that ends in a slash is a folder's.
-fn choose(lines: [(Str, Str)]) -> Map<Wish, Text> {
+fn choose(lines: [(Str, Str)]) -> Map<TreePath, Text> {
   Map.of(
     lines,
     ((name, path)) => (
-      Wish { source: path.trim_suffix("/"), is_folder: path.ends_with("/") },
+      TreePath { text: path.trim_suffix("/"), is_folder: path.ends_with("/") },
       copy name,
     ),
   )

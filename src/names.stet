@@ -2,6 +2,7 @@
 import text_search
 import xxh
 import ./device { Device }
+import ./tree_path { TreePath }
 
 pub const player_stem_size = 8
 pub const player_extension_size = 3
@@ -13,9 +14,6 @@ const tablet_extension_size = 16
 const player_characters = ascii_set("ABCDEFGHIJKLMNOPQRSTUVWXYZ0123456789_-~")
 const word_breaks = ascii_set(" _-.")
 
-// An entry that needs a name. `source` is its path in the tree that the card is built from.
-pub data Wish { source: Text, is_folder: Bool }
-
 pub table Change | reason: Str {
   kept           | ""
   upper_cased    | "upper case"
@@ -24,68 +22,71 @@ pub table Change | reason: Str {
   chosen         | "names file"
 }
 
-pub data Named { wish: Wish, name: Text, change: Change }
+pub data Named { path: TreePath, name: Text, change: Change }
 
 // Names the entries of one folder, each by the name that was chosen for it if there's one. The
 // others can't have a name that's reserved.
 pub fn assign_around(
   device: Device,
-  take wishes: List<Wish>,
-  chosen: Map<Wish, Text>,
+  take paths: List<TreePath>,
+  chosen: Map<TreePath, Text>,
   reserved: Set<Text>,
 ) -> List<Named> uses nothing {
-  claim is_permutation(result.map(entry => entry.wish), old wishes)
+  claim is_permutation(result.map(entry => entry.path), old paths)
   claim every entry in result {
-    match chosen.get(entry.wish) {
+    match chosen.get(entry.path) {
       some(name) => entry.name == name
       none => not reserved.has(entry.name)
     }
   }
 
   // With nothing chosen, all that's claimed of the rules holds here too.
-  claim if chosen.is_empty() { result == assign(device, old wishes, reserved) }
+  claim if chosen.is_empty() { result == assign(device, old paths, reserved) }
 
-  var named = List<Named>(), others = List<Wish>()
-  for at, wish in take wishes {
-    invariant every each: Wish {
-      named.map(entry => entry.wish).count_of(each) + others.count_of(each)
-        == (old wishes)[..at].count_of(each)
+  var named = List<Named>(), others = List<TreePath>()
+  for at, path in take paths {
+    invariant every each: TreePath {
+      named.map(entry => entry.path).count_of(each) + others.count_of(each)
+        == (old paths)[..at].count_of(each)
     }
 
-    invariant every entry in named { chosen.get(entry.wish) == entry.name }
+    invariant every entry in named { chosen.get(entry.path) == entry.name }
     invariant every other in others { not chosen.has(other) }
-    invariant if chosen.is_empty() { named.is_empty() and others == (old wishes)[..at] }
+    invariant if chosen.is_empty() { named.is_empty() and others == (old paths)[..at] }
 
-    if chosen.get(wish) is some(name) {
-      change: Change = if name == wish.own_name() { :kept } else { :chosen }
-      named.push(Named { wish, name, change })
+    if chosen.get(path) is some(name) {
+      change: Change = if name == path.own_name() { :kept } else { :chosen }
+      named.push(Named { path, name, change })
     } else {
-      others.push(wish)
+      others.push(path)
     }
   }
 
   named + assign(device, others, reserved)
 }
 
-// Names entries of one folder by the rules. The order of the wishes makes no difference.
-pub fn assign(device: Device, take wishes: List<Wish>, reserved: Set<Text> = Set()) -> List<Named>
-    uses nothing {
-  // Each wish is named once, and no two get the same name.
-  claim result.size == (old wishes).size
-  claim is_permutation(result.map(entry => entry.wish), old wishes)
+// Names entries of one folder by the rules. The order of the paths makes no difference.
+pub fn assign(
+  device: Device,
+  take paths: List<TreePath>,
+  reserved: Set<Text> = Set(),
+) -> List<Named> uses nothing {
+  // Each entry is named once, and no two get the same name.
+  claim result.size == (old paths).size
+  claim is_permutation(result.map(entry => entry.path), old paths)
   claim every i in 0..result.size {
     every j in 0..i { result[j].name != result[i].name }
   }
 
   // An entry that isn't marked as changed has its own name.
   claim every entry in result {
-    if entry.change is :kept { entry.name == entry.wish.own_name() }
+    if entry.change is :kept { entry.name == entry.path.own_name() }
   }
 
   // A legal name that isn't reserved is only lost to another entry whose own name it is.
-  claim every wish in old wishes {
-    if is_legal(device, wish.own_name()) and not reserved.has(wish.own_name()) {
-      any entry in result { entry.change is :kept and entry.name == wish.own_name() }
+  claim every path in old paths {
+    if is_legal(device, path.own_name()) and not reserved.has(path.own_name()) {
+      any entry in result { entry.change is :kept and entry.name == path.own_name() }
     }
   }
 
@@ -94,20 +95,20 @@ pub fn assign(device: Device, take wishes: List<Wish>, reserved: Set<Text> = Set
   }
 
   // Whoever has to change least chooses first, and then a folder that wasn't lifted.
-  wishes.sort_by(
-    wish => (Int(least_change(device, wish.own_name())), wish.source.count("/"), wish.source[..])
+  paths.sort_by(
+    path => (Int(least_change(device, path.own_name())), path.text.count("/"), path.text[..])
   )
 
   // So all the legal names come first.
-  prove every j in 0..wishes.size {
+  prove every j in 0..paths.size {
     every i in 0..j {
-      if is_legal(device, wishes[j].own_name()) { is_legal(device, wishes[i].own_name()) }
+      if is_legal(device, paths[j].own_name()) { is_legal(device, paths[i].own_name()) }
     }
   }
 
   // Tags come last, so that one can't take a name that another entry has by itself.
-  var named = List<Named>(), taken = copy reserved, left = List<Wish>()
-  for at, wish in wishes {
+  var named = List<Named>(), taken = copy reserved, left = List<TreePath>()
+  for at, path in paths {
     invariant every entry in named { taken.has(entry.name) }
     invariant named.size + left.size == at
     invariant every entry in named {
@@ -115,9 +116,9 @@ pub fn assign(device: Device, take wishes: List<Wish>, reserved: Set<Text> = Set
     }
 
     invariant every name in reserved { taken.has(name) }
-    invariant every each: Wish {
-      named.map(entry => entry.wish).count_of(each) + left.count_of(each)
-        == wishes[..at].count_of(each)
+    invariant every each: TreePath {
+      named.map(entry => entry.path).count_of(each) + left.count_of(each)
+        == paths[..at].count_of(each)
     }
 
     invariant every name in taken {
@@ -125,40 +126,40 @@ pub fn assign(device: Device, take wishes: List<Wish>, reserved: Set<Text> = Set
     }
 
     invariant every entry in named {
-      if entry.change is :kept { entry.name == entry.wish.own_name() }
+      if entry.change is :kept { entry.name == entry.path.own_name() }
     }
 
     invariant every entry in named {
       entry.change is :kept
-        or every i in at..wishes.size { not is_legal(device, wishes[i].own_name()) }
+        or every i in at..paths.size { not is_legal(device, paths[i].own_name()) }
     }
 
-    invariant every done in wishes[..at] {
+    invariant every done in paths[..at] {
       if is_legal(device, done.own_name()) and not reserved.has(done.own_name()) {
         any entry in named { entry.change is :kept and entry.name == done.own_name() }
       }
     }
 
-    if plain_name(device, wish) is some(entry) and taken.add(entry.name) {
+    if plain_name(device, path) is some(entry) and taken.add(entry.name) {
       named.push(entry)
     } else {
-      left.push(wish)
+      left.push(path)
     }
   }
 
   spec plain = named
-  for at, wish in left {
+  for at, path in left {
     invariant plain.is_prefix_of(named)
     invariant every entry in named {
       is_legal(device, entry.name) and not reserved.has(entry.name)
     }
 
     invariant every name in reserved { taken.has(name) }
-    invariant named.map(entry => entry.wish) == plain.map(entry => entry.wish) + left[..at]
+    invariant named.map(entry => entry.path) == plain.map(entry => entry.path) + left[..at]
     invariant every entry in named { taken.has(entry.name) }
-    invariant named.size + left.size == wishes.size + at
+    invariant named.size + left.size == paths.size + at
 
-    entry = first_free_name(device, wish, taken)
+    entry = first_free_name(device, path, taken)
     taken.add(entry.name)
     named.push(entry)
   }
@@ -191,51 +192,44 @@ fn is_tablet_character(c: Char) -> Bool {
   c is not '\u{0}'..='\u{1f}' | '/' | '\u{7f}' | '\u{10fe00}'..='\u{10ffff}'
 }
 
-pub fn Wish.own_name(self) -> Str {
-  claim not result.has('/') and @source.ends_with(result)
-  claim result.size == @source.size or @source[@source.size - result.size - 1] == '/'
-
-  @source.cut_last('/').1 else @source
-}
-
 fn least_change(device: Device, name: Str) -> Change {
   if is_legal(device, name) { return :kept }
   if device is :player and is_legal(device, name.upper_ascii()) { :upper_cased } else { :unfit }
 }
 
 // The entry's own name, in upper case if it has to be. It's none if that doesn't fit.
-fn plain_name(device: Device, wish: Wish) -> Named? {
-  change = least_change(device, wish.own_name())
+fn plain_name(device: Device, path: TreePath) -> Named? {
+  change = least_change(device, path.own_name())
   if change is :unfit { return none }
-  name: Text = if change is :upper_cased { wish.own_name().upper_ascii() } else { wish.own_name() }
-  Named { wish, name, change }
+  name: Text = if change is :upper_cased { path.own_name().upper_ascii() } else { path.own_name() }
+  Named { path, name, change }
 }
 
 // Tries one tag after another.
-fn first_free_name(device: Device, wish: Wish, taken: Set<Text>) -> Named {
-  claim not taken.has(result.name) and result.wish == wish and result.change is not :kept
+fn first_free_name(device: Device, path: TreePath, taken: Set<Text>) -> Named {
+  claim not taken.has(result.name) and result.path == path and result.change is not :kept
   claim is_legal(device, result.name)
 
-  change: Change = if least_change(device, wish.own_name()) is :unfit { :unfit } else { :taken }
+  change: Change = if least_change(device, path.own_name()) is :unfit { :unfit } else { :taken }
   var attempt: Size = 0
   loop {
     name = match device {
-      :player => player_name(wish, tag(wish, attempt))
-      :tablet => tablet_name(wish, tag(wish, attempt))
+      :player => player_name(path, tag(path, attempt))
+      :tablet => tablet_name(path, tag(path, attempt))
     }
 
-    if not taken.has(name) { return Named { wish, name, change } }
+    if not taken.has(name) { return Named { path, name, change } }
     attempt += 1
   }
 }
 
 // A tag is a hash of the entry's path, and not a counter, so that a new recording doesn't renumber
 // its neighbors. It grows from three characters to seven, so that a crowded folder can't run out.
-fn tag(wish: Wish, attempt: Size) -> Text {
+fn tag(path: TreePath, attempt: Size) -> Text {
   claim is_tag(result)
 
   digits = min(3 + attempt / 2, player_stem_size - 1)
-  hash = xxh.xxh64(wish.source, u64(attempt))
+  hash = xxh.xxh64(path.text, u64(attempt))
   var text = "~"
   for place in reverse 0..digits {
     invariant is_tag(text) and text.size == 1 + digits - place
@@ -256,20 +250,20 @@ spec fn has_player_characters(text: [u8]) -> Bool {
 }
 
 // Splits off a file's extension, without its dot. It's empty if there's none.
-fn Wish.stem_and_extension(self) -> (Str, Str) {
-  name = @own_name()
-  if not @is_folder and name.cut_last('.') is (stem, some(extension)) and not stem.is_empty() {
+fn stem_and_extension(path: TreePath) -> (Str, Str) {
+  name = path.own_name()
+  if not path.is_folder and name.cut_last('.') is (stem, some(extension)) and not stem.is_empty() {
     return (stem, extension)
   }
 
   (name, "")
 }
 
-fn player_name(wish: Wish, tag: Str) -> Text {
+fn player_name(path: TreePath, tag: Str) -> Text {
   proved require is_tag(tag)
   claim is_legal(:player, result)
 
-  (stem, extension) = wish.stem_and_extension()
+  (stem, extension) = stem_and_extension(path)
   with_extension(
     "{abbreviation(stem).first_bytes(player_stem_size - tag.size)}{tag}",
     player_letters(extension).first_bytes(player_extension_size),
@@ -298,12 +292,12 @@ fn player_letters(text: Str) -> Text {
   letters
 }
 
-fn tablet_name(wish: Wish, tag: Str) -> Text {
+fn tablet_name(path: TreePath, tag: Str) -> Text {
   proved require is_tag(tag)
   claim is_legal(:tablet, result)
 
-  var (stem, extension) = wish.stem_and_extension()
-  if extension.size > tablet_extension_size { (stem, extension) = (wish.own_name(), "") }
+  var (stem, extension) = stem_and_extension(path)
+  if extension.size > tablet_extension_size { (stem, extension) = (path.own_name(), "") }
   ending = with_extension(tag, tablet_letters(extension))
   "{tablet_letters(stem).first_bytes(tablet_name_size - ending.size)}{ending}"
 }

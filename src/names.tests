@@ -1,8 +1,10 @@
-fn files(sources: [Str]) -> List<Wish> { sources.map(source => Wish { source, is_folder: false }) }
+fn files(sources: [Str]) -> List<TreePath> {
+  sources.map(source => TreePath { text: source, is_folder: false })
+}
 
 // Returns the names in the order of their sources.
 fn names_of(device: Device, sources: [Str]) -> List<Text> {
-  named = Map.of(assign(device, files(sources)), entry => (entry.wish.source, entry.name))
+  named = Map.of(assign(device, files(sources)), entry => (entry.path.text, entry.name))
   sources.map(source => named.get(source) else panic("{source} has no name"))
 }
 
@@ -21,7 +23,8 @@ test "which names are legal" {
 test "names are the same on every build" {
   expect names_of(:player, ["song.wav", "Common Cuckoo.wav", "Mésange.flac", "ウグイス.mp3", ".rc"])
     == ["SONG.WAV", "COCU~6RX.WAV", "MESA~5UK.FLA", "~KDS.MP3", "RC~8R4"]
-  expect assign(:player, [Wish { source: "St. Kilda Wren", is_folder: true }])[0].name == "STWR~YKA"
+  expect assign(:player, [TreePath { text: "St. Kilda Wren", is_folder: true }])[0].name
+    == "STWR~YKA"
   expect names_of(:tablet, ["a\tb.wav", "é".repeat(70) + ".flac"])
     == ["a_b~4H5.wav", "é".repeat(59) + "~XKT.flac"]
 }
@@ -29,13 +32,13 @@ test "names are the same on every build" {
 test "a tag is the hash's last digits in base 36" (source: Text, attempt: u8) {
   digits = min(3 + Int(attempt) / 2, 7)
   number = Int(xxh.xxh64(source, u64(attempt)) % u64(36.pow(digits)))
-  expect tag(Wish { source, is_folder: false }, attempt)
+  expect tag(TreePath { text: source, is_folder: false }, attempt)
     == "~{number.to_radix(36, digits).upper_ascii()}"
 }
 
 test "an entry that already has a name keeps it" {
   named = assign(:player, files(["song.wav", "Song.wav", "SONG.WAV"]))
-  expect named[0].wish.source == "SONG.WAV" and named[0].name == "SONG.WAV"
+  expect named[0].path.text == "SONG.WAV" and named[0].name == "SONG.WAV"
   expect named.map(entry => entry.change) == [:kept, :taken, :taken]
 
   short = names_of(:player, ["Common Cuckoo.wav"])[0]
@@ -71,8 +74,8 @@ test "a folder can hold more look-alikes than there are short tags" {
   set_time_limit(120s)
   var taken = Set<Text>()
   for number in 0..50_000 {
-    wish = Wish { source: "take {number} song.wav", is_folder: false }
-    name = first_free_name(:player, wish, taken).name
+    path = TreePath { text: "take {number} song.wav", is_folder: false }
+    name = first_free_name(:player, path, taken).name
     expect is_legal(:player, name) and taken.add(name)
   }
 }
@@ -95,10 +98,10 @@ test "names are legal, unique, and the same in any order" (
 ) {
   sources =
     Set.of(spellings.map(pieces => pieces.map(piece => piece.text).join("")) + others).keys()
-  wishes = sources.map(source => Wish { source, is_folder: source.size % 3 == 0 })
-  named = assign(device, wishes)
+  paths = sources.map(source => TreePath { text: source, is_folder: source.size % 3 == 0 })
+  named = assign(device, paths)
   expect named.all(entry => is_legal(device, entry.name))
   expect Set.of(named.map(entry => entry.name)).size == sources.size
-  expect named.map(entry => entry.wish.source).sorted() == sources.sorted()
-  expect assign(device, wishes.reversed()) == named
+  expect named.map(entry => entry.path.text).sorted() == sources.sorted()
+  expect assign(device, paths.reversed()) == named
 }

@@ -1,22 +1,23 @@
 // The text file in which the guide keeps the player's names, with a line for each entry.
 import system
 import ./directory { Entry, SourceFile }
-import ./names { Wish }
+import ./names
 import ./spelling
+import ./tree_path { TreePath }
 
 // Some editors begin a file with this, and don't show it.
 const byte_order_mark = "\u{feff}"
 
 // The name that each line gives, whether or not its path is still in the tree.
 pub type NamesFile {
-  pub readonly names: Map<Wish, Text>,
-  padded: List<(Size, Wish)>,  // the lines, by number, whose paths may have a slip in them
+  pub readonly names: Map<TreePath, Text>,
+  padded: List<(Size, TreePath)>,  // the lines, by number, whose paths may have a slip in them
 }
   claim every _, name in @names { names.is_legal(:player, name) }
   claim has_no_clash(@names)
 
 // Whether no name is given twice in one of the player's folders.
-pub spec fn has_no_clash(chosen: Map<Wish, Text>) -> Bool {
+pub spec fn has_no_clash(chosen: Map<TreePath, Text>) -> Bool {
   every first, name in chosen {
     every second, other_name in chosen {
       first == second
@@ -54,12 +55,12 @@ BadLine is Shown {
 }
 
 pub fn parse(text: [u8]) -> NamesFile fails BadLine uses nothing {
-  var chosen = Map<Wish, Text>(), padded = List<(Size, Wish)>()
-  var line_of_path = Map<Wish, Size>(), line_of_name = Map<(Text, Text), Size>()
+  var chosen = Map<TreePath, Text>(), padded = List<(Size, TreePath)>()
+  var line_of_path = Map<TreePath, Size>(), line_of_name = Map<(Text, Text), Size>()
   for at, line in (text.strip_prefix(byte_order_mark) else text).lines() {
-    invariant every wish, name in chosen {
+    invariant every path, name in chosen {
       names.is_legal(:player, name)
-        and line_of_name.has((directory.folder_on_card(:player, wish), name))
+        and line_of_name.has((directory.folder_on_card(:player, path), name))
     }
 
     invariant has_no_clash(chosen)
@@ -67,20 +68,20 @@ pub fn parse(text: [u8]) -> NamesFile fails BadLine uses nothing {
     if line.is_empty() or line.starts_with("#") { continue }
 
     number = at + 1
-    (name, wish) = parse_line(line) catch problem { fail BadLine { number, problem } }
-    if line_of_path.get(wish) is some(earlier) {
+    (name, path) = parse_line(line) catch problem { fail BadLine { number, problem } }
+    if line_of_path.get(path) is some(earlier) {
       fail BadLine { number, problem: :repeated_path(earlier) }
     }
 
-    place = (directory.folder_on_card(:player, wish), name)
+    place = (directory.folder_on_card(:player, path), name)
     if line_of_name.get(place) is some(earlier) {
       fail BadLine { number, problem: :repeated_name(earlier) }
     }
 
-    if is_padded(wish.source) { padded.push((number, wish)) }
-    line_of_path[wish] = number
+    if is_padded(path.text) { padded.push((number, path)) }
+    line_of_path[path] = number
     line_of_name[place] = number
-    chosen[wish] = name
+    chosen[path] = name
   }
 
   NamesFile { names: chosen, padded }
@@ -102,19 +103,19 @@ Suspect is Shown {
 pub fn NamesFile.suspects(self, files: [SourceFile]) -> List<Suspect> uses nothing {
   if @padded.is_empty() { return [] }
 
-  present = Set.of(directory.wishes_of(:player, files))
+  present = Set.of(directory.tree_paths(:player, files))
   var unnamed = Map<Text, List<Text>>(), longest = 0
-  for wish in present {
-    if @names.has(wish) { continue }
+  for path in present {
+    if @names.has(path) { continue }
 
-    path = spelled_path(wish)
-    longest = max(longest, path.size)
-    unnamed.get_or_insert(path.trim_chars(" "), []).push(path)
+    spelled = spelled_path(path)
+    longest = max(longest, spelled.size)
+    unnamed.get_or_insert(spelled.trim_chars(" "), []).push(spelled)
   }
 
-  @padded.filter_map(((number, wish)) => {
-    if present.has(wish) { return none }
-    Suspect { number, meant: try first_meant(spelled_path(wish), unnamed, longest) }
+  @padded.filter_map(((number, path)) => {
+    if present.has(path) { return none }
+    Suspect { number, meant: try first_meant(spelled_path(path), unnamed, longest) }
   })
 }
 
@@ -140,7 +141,7 @@ fn first_meant(written: Str, paths: Map<Text, List<Text>>, longest: Int) -> Text
 // Returns a line for each of the player's entries that has none. It's named by the rules, unless
 // `reuse` gives it the name of a namesake.
 pub fn NamesFile.lines_to_add(self, files: [SourceFile], reuse: Bool = false) -> Text uses nothing {
-  var lines = @new_entries(files, reuse).map(entry => (spelled_path(entry.wish()), entry.name))
+  var lines = @new_entries(files, reuse).map(entry => (spelled_path(entry.tree_path()), entry.name))
   lines.sort()
   lines.map(((path, name)) => "{name} = {path}\n").join("")
 }
@@ -148,7 +149,7 @@ pub fn NamesFile.lines_to_add(self, files: [SourceFile], reuse: Bool = false) ->
 fn NamesFile.new_entries(self, files: [SourceFile], reuse: Bool) -> List<Entry> {
   // No new entry gets a name that the file gives in its folder, so no old name plays another bird.
   claim every entry in result {
-    not @names.has(entry.wish()) and directory.respects(:player, @names, entry)
+    not @names.has(entry.tree_path()) and directory.respects(:player, @names, entry)
   }
 
   claim if not reuse { result == @unnamed(directory.plan(:player, files, @names)) }
@@ -157,51 +158,51 @@ fn NamesFile.new_entries(self, files: [SourceFile], reuse: Bool) -> List<Entry> 
   if not reuse { return by_rules }
 
   // The others are named again, around the names that are reused.
-  longer = @with_reused(by_rules.map(entry => entry.wish()))
+  longer = @with_reused(by_rules.map(entry => entry.tree_path()))
   @unnamed(directory.plan(:player, files, longer.names))
 }
 
 // Adds a line for each new entry that has a namesake, unless that name is taken in its folder.
-fn NamesFile.with_reused(self, new: [Wish]) -> NamesFile {
-  proved require every wish in new { not @names.has(wish) }
-  claim every wish, name in @names { result.names.get(wish) == name }
+fn NamesFile.with_reused(self, new: [TreePath]) -> NamesFile {
+  proved require every path in new { not @names.has(path) }
+  claim every path, name in @names { result.names.get(path) == name }
 
   // A line that's added is for a new entry, and has the name of its first namesake.
-  claim every wish, name in result.names {
-    @names.has(wish) or (new.has(wish) and is_offered(@names, wish, name))
+  claim every path, name in result.names {
+    @names.has(path) or (new.has(path) and is_offered(@names, path, name))
   }
 
   // That name is always given in the entry's folder, so the entry only loses it to another.
-  claim every wish in new {
-    if has_namesake(@names, wish) {
+  claim every path in new {
+    if has_namesake(@names, path) {
       any holder, name in result.names {
-        is_offered(@names, wish, name)
-          and directory.folder_on_card(:player, holder) == directory.folder_on_card(:player, wish)
+        is_offered(@names, path, name)
+          and directory.folder_on_card(:player, holder) == directory.folder_on_card(:player, path)
       }
     }
   }
 
   offers = @offers_for(new)
   var chosen = copy @names
-  var taken = Set.of(@names.map((wish, name) => (directory.folder_on_card(:player, wish), name)))
+  var taken = Set.of(@names.map((path, name) => (directory.folder_on_card(:player, path), name)))
   for at, offer in offers {
-    invariant every wish, name in chosen {
-      names.is_legal(:player, name) and taken.has((directory.folder_on_card(:player, wish), name))
+    invariant every path, name in chosen {
+      names.is_legal(:player, name) and taken.has((directory.folder_on_card(:player, path), name))
     }
 
     invariant has_no_clash(chosen)
-    invariant every wish, name in @names { chosen.get(wish) == name }
-    invariant every wish, name in chosen { @names.has(wish) or offers.has(Offer { wish, name }) }
+    invariant every path, name in @names { chosen.get(path) == name }
+    invariant every path, name in chosen { @names.has(path) or offers.has(Offer { path, name }) }
     invariant every place in taken {
-      any wish, name in chosen { place == (directory.folder_on_card(:player, wish), name) }
+      any path, name in chosen { place == (directory.folder_on_card(:player, path), name) }
     }
 
     invariant every done in offers[..at] {
-      taken.has((directory.folder_on_card(:player, done.wish), done.name))
+      taken.has((directory.folder_on_card(:player, done.path), done.name))
     }
 
-    if taken.add((directory.folder_on_card(:player, offer.wish), offer.name)) {
-      chosen[offer.wish] = offer.name
+    if taken.add((directory.folder_on_card(:player, offer.path), offer.name)) {
+      chosen[offer.path] = offer.name
     }
   }
 
@@ -209,50 +210,50 @@ fn NamesFile.with_reused(self, new: [Wish]) -> NamesFile {
 }
 
 // Whether this is the name of the entry's namesake whose path is first.
-spec fn is_offered(chosen: Map<Wish, Text>, wish: Wish, name: Str) -> Bool {
+spec fn is_offered(chosen: Map<TreePath, Text>, path: TreePath, name: Str) -> Bool {
   any line, given in chosen {
-    given == name and is_namesake(line, given, wish) and every other, other_name in chosen {
-      if is_namesake(other, other_name, wish) { spelled_path(line) <= spelled_path(other) }
+    given == name and is_namesake(line, given, path) and every other, other_name in chosen {
+      if is_namesake(other, other_name, path) { spelled_path(line) <= spelled_path(other) }
     }
   }
 }
 
-spec fn has_namesake(chosen: Map<Wish, Text>, wish: Wish) -> Bool {
-  any line, name in chosen { is_namesake(line, name, wish) }
+spec fn has_namesake(chosen: Map<TreePath, Text>, path: TreePath) -> Bool {
+  any line, name in chosen { is_namesake(line, name, path) }
 }
 
-spec fn is_namesake(line: Wish, name: Str, wish: Wish) -> Bool {
-  line.own_name() == wish.own_name() and line.is_folder == wish.is_folder and not name.has('~')
+spec fn is_namesake(line: TreePath, name: Str, path: TreePath) -> Bool {
+  line.own_name() == path.own_name() and line.is_folder == path.is_folder and not name.has('~')
 }
 
 // Returns an offer for each new entry that has a namesake, in the order in which they choose.
-fn NamesFile.offers_for(self, new: [Wish]) -> List<Offer> {
+fn NamesFile.offers_for(self, new: [TreePath]) -> List<Offer> {
   claim every offer in result {
-    new.has(offer.wish) and is_offered(@names, offer.wish, offer.name)
+    new.has(offer.path) and is_offered(@names, offer.path, offer.name)
   }
 
-  claim every wish in new {
-    if has_namesake(@names, wish) {
-      any offer in result { offer.wish == wish }
+  claim every path in new {
+    if has_namesake(@names, path) {
+      any offer in result { offer.path == path }
     }
   }
 
   namesakes = @first_namesakes()
-  var offers = new.filter_map(wish => {
-    namesake = try namesakes.get(last_part(wish))
-    Offer { wish, name: namesake.name }
+  var offers = new.filter_map(path => {
+    namesake = try namesakes.get(last_part(path))
+    Offer { path, name: namesake.name }
   })
 
-  offers.sort_by(offer => (offer.rank(), offer.wish.source.count("/"), offer.wish.source[..]))
+  offers.sort_by(offer => (offer.rank(), offer.path.text.count("/"), offer.path.text[..]))
   offers
 }
 
 // A new entry, and its namesake's name.
-data Offer { wish: Wish, name: Text }
+data Offer { path: TreePath, name: Text }
 
 // As in the rules, whoever has to change least chooses first.
 fn Offer.rank(self) -> Int {
-  own_name = @wish.own_name()
+  own_name = @path.own_name()
   if own_name == @name { 0 } else if own_name.upper_ascii() == @name { 1 } else { 2 }
 }
 
@@ -260,41 +261,45 @@ fn Offer.rank(self) -> Int {
 data Line { name: Text, path: Text }
 
 // Returns the line that's first by its path, of those with each last part and no `~` in their name.
-fn NamesFile.first_namesakes(self) -> Map<Wish, Line> {
-  claim every wish, name in @names {
-    name.has('~') or (result.get(last_part(wish)) is some(line) and line.path <= spelled_path(wish))
+fn NamesFile.first_namesakes(self) -> Map<LastPart, Line> {
+  claim every path, name in @names {
+    name.has('~') or (result.get(last_part(path)) is some(line) and line.path <= spelled_path(path))
   }
 
   claim every part, line in result {
-    any wish, name in @names {
-      last_part(wish) == part
+    any path, name in @names {
+      last_part(path) == part
         and not name.has('~')
         and line.name == name
-        and line.path == spelled_path(wish)
+        and line.path == spelled_path(path)
     }
   }
 
-  var first = Map<Wish, Line>()
-  for wish, name in @names {
+  var first = Map<LastPart, Line>()
+  for path, name in @names {
     if name.has('~') { continue }
 
-    (part, path) = (last_part(wish), spelled_path(wish))
-    if first.get(part) is some(other) and other.path <= path { continue }
-    first[part] = Line { name, path }
+    (part, spelled) = (last_part(path), spelled_path(path))
+    if first.get(part) is some(other) and other.path <= spelled { continue }
+    first[part] = Line { name, path: spelled }
   }
 
   first
 }
 
-fn last_part(wish: Wish) -> Wish { Wish { source: wish.own_name(), is_folder: wish.is_folder } }
+data LastPart { name: Text, is_folder: Bool }
+
+fn last_part(path: TreePath) -> LastPart {
+  LastPart { name: path.own_name(), is_folder: path.is_folder }
+}
 
 // Returns the entries that have no line. The first entry is the root, which needs none.
 pub fn NamesFile.unnamed(self, entries: [Entry]) -> List<Entry> {
-  entries[1..].filter(entry => not @names.has(entry.wish()))
+  entries[1..].filter(entry => not @names.has(entry.tree_path()))
 }
 
-pub fn spelled_path(wish: Wish) -> Text {
-  spelling.printable(wish.source) + if wish.is_folder { "/" } else { "" }
+pub fn spelled_path(path: TreePath) -> Text {
+  spelling.printable(path.text) + if path.is_folder { "/" } else { "" }
 }
 
 // Adds lines to a file's text, whose last line may have no ending.
@@ -305,14 +310,14 @@ pub fn appended(text: [u8], lines: Str) -> List<u8> {
   concat([text, if needs_ending { "\n" } else { "" }, lines])
 }
 
-fn parse_line(line: [u8]) -> (Text, Wish) fails Problem {
+fn parse_line(line: [u8]) -> (Text, TreePath) fails Problem {
   text = line.utf8() else fail :malformed
   (name, some(shown)) = text.cut_text(" = ") else fail :malformed
   if not names.is_legal(:player, name) { fail :illegal_name }
 
   source = spelling.unescaped(shown.trim_suffix("/")) else fail :misspelled_path
   if not source.split('/').all(part => could_be_in_a_tree(part)) { fail :impossible_path }
-  (name, Wish { source, is_folder: shown.ends_with("/") })
+  (name, TreePath { text: source, is_folder: shown.ends_with("/") })
 }
 
 fn could_be_in_a_tree(name: Str) -> Bool {

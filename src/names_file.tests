@@ -5,8 +5,8 @@ import ./device { Audience }
 import ./samples { name_on, path_on, scanned }
 import ./volume
 
-fn file(source: Str) -> Wish { Wish { source, is_folder: false } }
-fn folder(source: Str) -> Wish { Wish { source, is_folder: true } }
+fn file(source: Str) -> TreePath { TreePath { text: source, is_folder: false } }
+fn folder(source: Str) -> TreePath { TreePath { text: source, is_folder: true } }
 
 fn refusal(text: [u8]) -> (Size, Problem)? {
   _ = parse(text) catch bad { return (bad.number, bad.problem) }
@@ -116,7 +116,7 @@ fn after_names(text: [u8], tree: [Scanned], reuse: Bool = false) -> List<u8> {
 // Returns each path on the player, and the path in the tree that it leads to.
 fn leads(planned: Card) -> List<(Text, Text)> {
   paths = planned.player.volume.paths()
-  List.filled_by(paths.size, i => (paths[i], spelled_path(planned.player.entries[i].wish())))
+  List.filled_by(paths.size, i => (paths[i], spelled_path(planned.player.entries[i].tree_path())))
 }
 
 test "however the tree changes, a path on the player never leads to another path in the tree" (
@@ -157,7 +157,7 @@ test "a new file gives the same card as none, and an edited one changes only the
   edited_text = List.filled_by(paths.size, i => "{i} = {paths[i]}\n").join("")
   edited = card.plan(tree, none, parse(edited_text))
   for entry in edited.player.entries[1..] {
-    expect entry.name.to_int() == paths.find(spelled_path(entry.wish()))
+    expect entry.name.to_int() == paths.find(spelled_path(entry.tree_path()))
   }
 
   for planned in [unedited, edited] {
@@ -220,7 +220,7 @@ test "just the first repeat is refused, and names can add to any other file" (
   var tree = List<Scanned>()
   for path in changes { change_tree(edit tree, path.text(), :both) }
   longer = parse(after_names(text, tree, reuse: each(false, true)))
-  expect parse(text).names.all((wish, name) => longer.names.get(wish) == name)
+  expect parse(text).names.all((path, name) => longer.names.get(path) == name)
   _ = card.plan(tree, none, longer)
 }
 

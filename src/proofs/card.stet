@@ -42,11 +42,11 @@ pub proof fn paths_keep_their_meaning(
   i: Size,
   j: Size,
 ) {
-  require every wish, name in chosen.names { later_chosen.names.get(wish) == name }
+  require every path, name in chosen.names { later_chosen.names.get(path) == name }
   claim if plan(files, size, chosen) returns card
       and plan(later_files, later_size, later_chosen) returns later
       and have_one_path(card.player.volume.records, i, later.player.volume.records, j) {
-    card.player.entries[i].wish() == later.player.entries[j].wish()
+    card.player.entries[i].tree_path() == later.player.entries[j].tree_path()
   }
 
   if plan(files, size, chosen) returns card
@@ -72,7 +72,7 @@ spec fn have_one_path(first: [Record], i: Int, second: [Record], j: Int) -> Bool
 proof fn have_one_source(card: Card, i: Size, later: Card, j: Size, file: NamesFile) {
   require follows(card.player.entries, file), follows(later.player.entries, file)
   require have_one_path(card.player.volume.records, i, later.player.volume.records, j)
-  claim card.player.entries[i].wish() == later.player.entries[j].wish()
+  claim card.player.entries[i].tree_path() == later.player.entries[j].tree_path()
   decreases i
 
   if i > 0 {

@@ -2,25 +2,25 @@
 part of directory
 
 // How many files with this path are still to be given an entry.
-spec fn waiting_at(members: Map<Text, List<Wish>>, path: Str) -> Int {
-  members.values().sum(wishes => wishes.count_of(Wish { source: path, is_folder: false }))
+spec fn waiting_at(members: Map<Text, List<TreePath>>, source: Str) -> Int {
+  members.values().sum(paths => paths.count_of(TreePath { text: source, is_folder: false }))
 }
 
-spec fn is_grouped(device: Device, members: Map<Text, List<Wish>>) -> Bool {
-  every folder, wishes in members {
-    every wish in wishes { is_folder_of(device, folder, wish) }
+spec fn is_grouped(device: Device, members: Map<Text, List<TreePath>>) -> Bool {
+  every folder, paths in members {
+    every path in paths { is_folder_of(device, folder, path) }
   }
 }
 
 // Whether a folder with a shorter path holds this one.
-spec fn is_listed(members: Map<Text, List<Wish>>, folder: Str) -> Bool {
-  any above, wishes in members {
-    above.size < folder.size and wishes.has(Wish { source: folder, is_folder: true })
+spec fn is_listed(members: Map<Text, List<TreePath>>, folder: Str) -> Bool {
+  any above, paths in members {
+    above.size < folder.size and paths.has(TreePath { text: folder, is_folder: true })
   }
 }
 
 // Each folder that's left would need another above it, without end.
-proof fn none_is_left(members: Map<Text, List<Wish>>, folder: Text) {
+proof fn none_is_left(members: Map<Text, List<TreePath>>, folder: Text) {
   require every each, _ in members { is_listed(members, each) }
   claim not members.has(folder)
   decreases folder.size
