@@ -205,7 +205,7 @@ pub fn plan(take files: List<Scanned>, size: CardSize?, chosen: NamesFile? = non
   if tablet.size - 1 > max_entries { fail :too_many_entries(:tablet, tablet.size - 1) }
 
   if chosen is some(file) {
-    unnamed = file.unnamed(player).map(entry => names_file.spelled_path(entry.tree_path()))
+    unnamed = file.unnamed(player).map(entry => entry.tree_path().spelled())
     if unnamed.min() is some(first) { fail :unnamed(unnamed.size, first) }
   }
 

@@ -108,14 +108,14 @@ pub fn NamesFile.suspects(self, files: [SourceFile]) -> List<Suspect> uses nothi
   for path in present {
     if @names.has(path) { continue }
 
-    spelled = spelled_path(path)
+    spelled = path.spelled()
     longest = max(longest, spelled.size)
     unnamed.get_or_insert(spelled.trim_chars(" "), []).push(spelled)
   }
 
   @padded.filter_map(((number, path)) => {
     if present.has(path) { return none }
-    Suspect { number, meant: try first_meant(spelled_path(path), unnamed, longest) }
+    Suspect { number, meant: try first_meant(path.spelled(), unnamed, longest) }
   })
 }
 
@@ -141,7 +141,7 @@ fn first_meant(written: Str, paths: Map<Text, List<Text>>, longest: Int) -> Text
 // Returns a line for each of the player's entries that has none. It's named by the rules, unless
 // `reuse` gives it the name of a namesake.
 pub fn NamesFile.lines_to_add(self, files: [SourceFile], reuse: Bool = false) -> Text uses nothing {
-  var lines = @new_entries(files, reuse).map(entry => (spelled_path(entry.tree_path()), entry.name))
+  var lines = @new_entries(files, reuse).map(entry => (entry.tree_path().spelled(), entry.name))
   lines.sort()
   lines.map(((path, name)) => "{name} = {path}\n").join("")
 }
@@ -213,7 +213,7 @@ fn NamesFile.with_reused(self, new: [TreePath]) -> NamesFile {
 spec fn is_offered(chosen: Map<TreePath, Text>, path: TreePath, name: Str) -> Bool {
   any line, given in chosen {
     given == name and is_namesake(line, given, path) and every other, other_name in chosen {
-      if is_namesake(other, other_name, path) { spelled_path(line) <= spelled_path(other) }
+      if is_namesake(other, other_name, path) { line.spelled() <= other.spelled() }
     }
   }
 }
@@ -263,7 +263,7 @@ data Line { name: Text, path: Text }
 // Returns the line that's first by its path, of those with each last part and no `~` in their name.
 fn NamesFile.first_namesakes(self) -> Map<LastPart, Line> {
   claim every path, name in @names {
-    name.has('~') or (result.get(last_part(path)) is some(line) and line.path <= spelled_path(path))
+    name.has('~') or (result.get(last_part(path)) is some(line) and line.path <= path.spelled())
   }
 
   claim every part, line in result {
@@ -271,7 +271,7 @@ fn NamesFile.first_namesakes(self) -> Map<LastPart, Line> {
       last_part(path) == part
         and not name.has('~')
         and line.name == name
-        and line.path == spelled_path(path)
+        and line.path == path.spelled()
     }
   }
 
@@ -279,7 +279,7 @@ fn NamesFile.first_namesakes(self) -> Map<LastPart, Line> {
   for path, name in @names {
     if name.has('~') { continue }
 
-    (part, spelled) = (last_part(path), spelled_path(path))
+    (part, spelled) = (last_part(path), path.spelled())
     if first.get(part) is some(other) and other.path <= spelled { continue }
     first[part] = Line { name, path: spelled }
   }
@@ -298,10 +298,6 @@ pub fn NamesFile.unnamed(self, entries: [Entry]) -> List<Entry> {
   entries[1..].filter(entry => not @names.has(entry.tree_path()))
 }
 
-pub fn spelled_path(path: TreePath) -> Text {
-  spelling.printable(path.text) + if path.is_folder { "/" } else { "" }
-}
-
 // Adds lines to a file's text, whose last line may have no ending.
 pub fn appended(text: [u8], lines: Str) -> List<u8> {
   claim result.starts_with(text) and result.ends_with(lines)
@@ -315,9 +311,9 @@ fn parse_line(line: [u8]) -> (Text, TreePath) fails Problem {
   (name, some(shown)) = text.cut_text(" = ") else fail :malformed
   if not names.is_legal(:player, name) { fail :illegal_name }
 
-  source = spelling.unescaped(shown.trim_suffix("/")) else fail :misspelled_path
+  (source, is_folder) = spelling.read_path(shown) else fail :misspelled_path
   if not source.split('/').all(part => could_be_in_a_tree(part)) { fail :impossible_path }
-  (name, TreePath { text: source, is_folder: shown.ends_with("/") })
+  (name, TreePath { text: source, is_folder })
 }
 
 fn could_be_in_a_tree(name: Str) -> Bool {

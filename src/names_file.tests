@@ -116,7 +116,7 @@ fn after_names(text: [u8], tree: [Scanned], reuse: Bool = false) -> List<u8> {
 // Returns each path on the player, and the path in the tree that it leads to.
 fn leads(planned: Card) -> List<(Text, Text)> {
   paths = planned.player.volume.paths()
-  List.filled_by(paths.size, i => (paths[i], spelled_path(planned.player.entries[i].tree_path())))
+  List.filled_by(paths.size, i => (paths[i], planned.player.entries[i].tree_path().spelled()))
 }
 
 test "however the tree changes, a path on the player never leads to another path in the tree" (
@@ -157,7 +157,7 @@ test "a new file gives the same card as none, and an edited one changes only the
   edited_text = List.filled_by(paths.size, i => "{i} = {paths[i]}\n").join("")
   edited = card.plan(tree, none, parse(edited_text))
   for entry in edited.player.entries[1..] {
-    expect entry.name.to_int() == paths.find(spelled_path(entry.tree_path()))
+    expect entry.name.to_int() == paths.find(entry.tree_path().spelled())
   }
 
   for planned in [unedited, edited] {

@@ -42,9 +42,9 @@ fn renames(card: Card, device: Device) -> Text {
   for at, entry in view.entries {
     reasons = reasons_for(entry)
     if reasons.is_empty() { continue }
-    slash = if entry.content is none { "/" } else { "" }
-    line = "  {entry.source}{slash} -> {paths[at]}{slash} ({reasons.join(", ")})"
-    lines.push("{printable(line)}\n")
+    in_tree = spelling.of_path(entry.source, is_folder: entry.content is none)
+    on_card = spelling.of_path(paths[at], is_folder: entry.content is none)
+    lines.push("  {in_tree} -> {on_card} ({reasons.join(", ")})\n")
   }
 
   lines.sort()
@@ -117,9 +117,8 @@ fn sorted_folders(volume: Volume) -> List<List<Listed>> {
   var folders = List.filled(volume.records.size, List<Listed>())
   for at in 1..volume.records.size {
     record = volume.records[at]
-    slash = if record.file is none { "/" } else { "" }
     folders[record.parent].push(Listed {
-      name: printable(record.name) + slash,
+      name: spelling.of_path(record.name, is_folder: record.file is none),
       at,
       file: record.file,
     })

@@ -1,4 +1,14 @@
-// How a path is spelled in the report and in the names file.
+// How a path is spelled in the report, in a listing and in the names file.
+
+// A folder's path ends in a slash.
+pub fn of_path(path: Str, is_folder: Bool) -> Text {
+  printable(path) + if is_folder { "/" } else { "" }
+}
+
+// Undoes `of_path`, and returns the path and whether it's a folder's.
+pub fn read_path(shown: Str) -> (Text, Bool)? {
+  (try unescaped(shown.trim_suffix("/")), shown.ends_with("/"))
+}
 
 // Escapes what a terminal can't show, in a way that keeps different names different.
 pub fn printable(text: Str) -> Text {
@@ -17,7 +27,7 @@ pub fn printable(text: Str) -> Text {
 }
 
 // Undoes `printable`. It's none for any other spelling, so that no path can be written in two ways.
-pub fn unescaped(shown: Str) -> Text? {
+fn unescaped(shown: Str) -> Text? {
   claim if result is some(text) { printable(text) == shown }
 
   var text = "", rest = shown

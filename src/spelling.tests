@@ -17,3 +17,8 @@ test "any name is read back from its spelling" (text: Text, bytes: List<u8>) {
   name = text + system.decode_file_name(bytes)
   expect unescaped(printable(name)) == name
 }
+
+test "a folder's path ends in a slash, and a file's doesn't" {
+  (is_folder, shown) = each((true, `a/b\\c/`), (false, `a/b\\c`))
+  expect of_path(`a/b\c`, is_folder) == shown and read_path(shown) == (`a/b\c`, is_folder)
+}

@@ -1,4 +1,5 @@
 // Identifies a file or a folder by where it is in the tree that a card is built from.
+import ./spelling
 
 // `text` starts from the top of the tree, and has no slash at its end. The entry needn't exist.
 pub data TreePath { text: Text, is_folder: Bool }
@@ -9,3 +10,5 @@ pub fn TreePath.own_name(self) -> Str {
 
   @text.cut_last('/').1 else @text
 }
+
+pub fn TreePath.spelled(self) -> Text { spelling.of_path(@text, @is_folder) }
