@@ -94,7 +94,7 @@ pub spec fn points_to(
 pub spec fn follows(entries: [Entry], file: NamesFile) -> Bool {
   entries.size >= 1 and entries[0].source == "" and every i in 1..entries.size {
     directory.is_in_its_folder(:player, entries, i)
-      and file.names.get(entries[i].tree_path()) == entries[i].name
+      and file.chosen.get(entries[i].tree_path()) == entries[i].name
   }
 }
 
@@ -122,9 +122,9 @@ Refusal is Shown {
   }
 }
 
-// With no `size`, the card is just large enough for its layout. With no `chosen`, the player's
-// names come from the rules, as the tablet's always do.
-pub fn plan(take files: List<Scanned>, size: CardSize?, chosen: NamesFile? = none) -> Card
+// With no `size`, the card is just large enough for its layout. With no `names_file`, the
+// player's names come from the rules, as the tablet's always do.
+pub fn plan(take files: List<Scanned>, size: CardSize?, names_file: NamesFile? = none) -> Card
     fails Refusal uses nothing {
   // Each device has one entry for each file that's meant for it, and none for any other.
   claim if succeeds {
@@ -155,12 +155,12 @@ pub fn plan(take files: List<Scanned>, size: CardSize?, chosen: NamesFile? = non
   claim if succeeds {
     every device: Device {
       result.view(device).entries
-        == entries_for(device, contents.merge(by_path(old files)).files, chosen)
+        == entries_for(device, contents.merge(by_path(old files)).files, names_file)
     }
   }
 
   // With a names file, each of the player's entries has the name on its line.
-  claim if succeeds and chosen is some(file) { follows(result.player.entries, file) }
+  claim if succeeds and names_file is some(file) { follows(result.player.entries, file) }
 
   claim if succeeds and size is some(wanted) { result.layout.size == wanted }
 
@@ -169,14 +169,14 @@ pub fn plan(take files: List<Scanned>, size: CardSize?, chosen: NamesFile? = non
     == (old files).any(file => file.audience.includes(:player) and file.fingerprint.size >= 1 << 32)
   claim if fails :card_too_small(needed) { size is some(wanted) and needed > wanted }
   claim if fails :too_many_entries(device, count) {
-    count == entries_for(device, contents.merge(by_path(old files)).files, chosen).size - 1
+    count == entries_for(device, contents.merge(by_path(old files)).files, names_file).size - 1
       and count > 250_000
   }
 
   claim if fails :unnamed(count, _) {
-    player_entries = entries_for(:player, contents.merge(by_path(old files)).files, chosen)
-    chosen is some(file)
-      and count == player_entries[1..].count(entry => not file.names.has(entry.tree_path()))
+    player_entries = entries_for(:player, contents.merge(by_path(old files)).files, names_file)
+    names_file is some(file)
+      and count == player_entries[1..].count(entry => not file.chosen.has(entry.tree_path()))
       and count > 0
   }
 
@@ -197,14 +197,14 @@ pub fn plan(take files: List<Scanned>, size: CardSize?, chosen: NamesFile? = non
     }
   }
 
-  player = entries_for(:player, merged.files, chosen)
-  tablet = entries_for(:tablet, merged.files, chosen)
+  player = entries_for(:player, merged.files, names_file)
+  tablet = entries_for(:tablet, merged.files, names_file)
 
   // The root doesn't count.
   if player.size - 1 > max_entries { fail :too_many_entries(:player, player.size - 1) }
   if tablet.size - 1 > max_entries { fail :too_many_entries(:tablet, tablet.size - 1) }
 
-  if chosen is some(file) {
+  if names_file is some(file) {
     unnamed = file.unnamed(player).map(entry => entry.tree_path().spelled())
     if unnamed.min() is some(first) { fail :unnamed(unnamed.size, first) }
   }
@@ -249,12 +249,12 @@ pub fn Card.view(self, device: Device) -> read View {
   if device is :player { @player } else { @tablet }
 }
 
-fn entries_for(device: Device, files: [SourceFile], chosen: NamesFile?) -> List<Entry> {
+fn entries_for(device: Device, files: [SourceFile], names_file: NamesFile?) -> List<Entry> {
   // A names file only changes what the player sees.
-  claim if device is :tablet or chosen is none { result == directory.plan(device, files) }
+  claim if device is :tablet or names_file is none { result == directory.plan(device, files) }
 
-  if device is :player and chosen is some(file) {
-    directory.plan(device, files, file.names)
+  if device is :player and names_file is some(file) {
+    directory.plan(device, files, file.chosen)
   } else {
     directory.plan(device, files)
   }

@@ -1,5 +1,5 @@
-// A card that's open for reading. Each read fails if the file has changed since it was opened, so
-// all those that succeed are of one card.
+// A card file that's open for reading. Each read fails if the file has changed since it was opened,
+// so all those that succeed are of one card.
 import file_details
 import io
 import unix { Metadata }

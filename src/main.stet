@@ -12,7 +12,7 @@ import ./card
 import ./card_file { CardFile }
 import ./device { Device }
 import ./directory { SourceFile }
-import ./image
+import ./writer
 import ./layout { CardSize }
 import ./names_file { NamesFile, Suspect }
 import ./reader
@@ -104,15 +104,15 @@ fn build(folder: Path, card_path: Path, options: BuildOptions) {
   }
 
   // No recording is read for a card that mustn't be saved.
-  claim before source.scan(_, _, _) { image.check_replaceable returned _ }
+  claim before source.scan(_, _, _) { writer.check_replaceable returned _ }
 
   tree = io.Folder.open_to_read(folder)
   if would_save_within(card_path, folder) {
     fail error.other("the card can't be inside the folder that it's built from")
   }
 
-  chosen = options.names.map(file => read_names(file.path(), folder, card_path))
-  image.check_replaceable(card_path)
+  names_file = options.names.map(file => read_names(file.path(), folder, card_path))
+  writer.check_replaceable(card_path)
 
   paths = source.list(tree)
   if paths.is_empty() {
@@ -123,7 +123,7 @@ fn build(folder: Path, card_path: Path, options: BuildOptions) {
   warn_of_unused_patterns(selection, paths)
 
   scanned = source.scan(tree, paths, selection)
-  if chosen is some(file) {
+  if names_file is some(file) {
     warn_of_suspects(file.suspects(scanned.map(found => SourceFile {
       path: found.path,
       audience: found.audience,
@@ -131,8 +131,8 @@ fn build(folder: Path, card_path: Path, options: BuildOptions) {
     })))
   }
 
-  planned = card.plan(scanned, options.size?.bytes, chosen)
-  image.write(planned, tree, card_path)
+  planned = card.plan(scanned, options.size?.bytes, names_file)
+  writer.write(planned, tree, card_path)
   io.write_stdout(report.of_build(planned, options.map))
 }
 
@@ -160,9 +160,9 @@ fn add_names(folder: Path, file: Path, options: NamesOptions) {
   var added = "", suspects = List<Suspect>()
   io.update(file, saved => {
     text = saved else []
-    chosen = names_file.parse(text)
-    suspects = chosen.suspects(files)
-    added = chosen.lines_to_add(files, options.reuse)
+    parsed = names_file.parse(text)
+    suspects = parsed.suspects(files)
+    added = parsed.lines_to_add(files, options.reuse)
     names_file.appended(text, added)
   })
 

@@ -10,11 +10,11 @@ const byte_order_mark = "\u{feff}"
 
 // The name that each line gives, whether or not its path is still in the tree.
 pub type NamesFile {
-  pub readonly names: Map<TreePath, Text>,
+  pub readonly chosen: Map<TreePath, Text>,
   padded: List<(Size, TreePath)>,  // the lines, by number, whose paths may have a slip in them
 }
-  claim every _, name in @names { names.is_legal(:player, name) }
-  claim has_no_clash(@names)
+  claim every _, name in @chosen { names.is_legal(:player, name) }
+  claim has_no_clash(@chosen)
 
 // Whether no name is given twice in one of the player's folders.
 pub spec fn has_no_clash(chosen: Map<TreePath, Text>) -> Bool {
@@ -84,7 +84,7 @@ pub fn parse(text: [u8]) -> NamesFile fails BadLine uses nothing {
     chosen[path] = name
   }
 
-  NamesFile { names: chosen, padded }
+  NamesFile { chosen, padded }
 }
 
 fn is_padded(path: Str) -> Bool {
@@ -106,7 +106,7 @@ pub fn NamesFile.suspects(self, files: [SourceFile]) -> List<Suspect> uses nothi
   present = Set.of(directory.tree_paths(:player, files))
   var unnamed = Map<Text, List<Text>>(), longest = 0
   for path in present {
-    if @names.has(path) { continue }
+    if @chosen.has(path) { continue }
 
     spelled = path.spelled()
     longest = max(longest, spelled.size)
@@ -149,50 +149,50 @@ pub fn NamesFile.lines_to_add(self, files: [SourceFile], reuse: Bool = false) ->
 fn NamesFile.new_entries(self, files: [SourceFile], reuse: Bool) -> List<Entry> {
   // No new entry gets a name that the file gives in its folder, so no old name plays another bird.
   claim every entry in result {
-    not @names.has(entry.tree_path()) and directory.respects(:player, @names, entry)
+    not @chosen.has(entry.tree_path()) and directory.respects(:player, @chosen, entry)
   }
 
-  claim if not reuse { result == @unnamed(directory.plan(:player, files, @names)) }
+  claim if not reuse { result == @unnamed(directory.plan(:player, files, @chosen)) }
 
-  by_rules = @unnamed(directory.plan(:player, files, @names))
+  by_rules = @unnamed(directory.plan(:player, files, @chosen))
   if not reuse { return by_rules }
 
   // The others are named again, around the names that are reused.
   longer = @with_reused(by_rules.map(entry => entry.tree_path()))
-  @unnamed(directory.plan(:player, files, longer.names))
+  @unnamed(directory.plan(:player, files, longer.chosen))
 }
 
 // Adds a line for each new entry that has a namesake, unless that name is taken in its folder.
 fn NamesFile.with_reused(self, new: [TreePath]) -> NamesFile {
-  proved require every path in new { not @names.has(path) }
-  claim every path, name in @names { result.names.get(path) == name }
+  proved require every path in new { not @chosen.has(path) }
+  claim every path, name in @chosen { result.chosen.get(path) == name }
 
   // A line that's added is for a new entry, and has the name of its first namesake.
-  claim every path, name in result.names {
-    @names.has(path) or (new.has(path) and is_offered(@names, path, name))
+  claim every path, name in result.chosen {
+    @chosen.has(path) or (new.has(path) and is_offered(@chosen, path, name))
   }
 
   // That name is always given in the entry's folder, so the entry only loses it to another.
   claim every path in new {
-    if has_namesake(@names, path) {
-      any holder, name in result.names {
-        is_offered(@names, path, name)
+    if has_namesake(@chosen, path) {
+      any holder, name in result.chosen {
+        is_offered(@chosen, path, name)
           and directory.folder_on_card(:player, holder) == directory.folder_on_card(:player, path)
       }
     }
   }
 
   offers = @offers_for(new)
-  var chosen = copy @names
-  var taken = Set.of(@names.map((path, name) => (directory.folder_on_card(:player, path), name)))
+  var chosen = copy @chosen
+  var taken = Set.of(@chosen.map((path, name) => (directory.folder_on_card(:player, path), name)))
   for at, offer in offers {
     invariant every path, name in chosen {
       names.is_legal(:player, name) and taken.has((directory.folder_on_card(:player, path), name))
     }
 
     invariant has_no_clash(chosen)
-    invariant every path, name in @names { chosen.get(path) == name }
-    invariant every path, name in chosen { @names.has(path) or offers.has(Offer { path, name }) }
+    invariant every path, name in @chosen { chosen.get(path) == name }
+    invariant every path, name in chosen { @chosen.has(path) or offers.has(Offer { path, name }) }
     invariant every place in taken {
       any path, name in chosen { place == (directory.folder_on_card(:player, path), name) }
     }
@@ -206,7 +206,7 @@ fn NamesFile.with_reused(self, new: [TreePath]) -> NamesFile {
     }
   }
 
-  NamesFile { names: chosen, padded: @padded }
+  NamesFile { chosen, padded: @padded }
 }
 
 // Whether this is the name of the entry's namesake whose path is first.
@@ -229,11 +229,11 @@ spec fn is_namesake(line: TreePath, name: Str, path: TreePath) -> Bool {
 // Returns an offer for each new entry that has a namesake, in the order in which they choose.
 fn NamesFile.offers_for(self, new: [TreePath]) -> List<Offer> {
   claim every offer in result {
-    new.has(offer.path) and is_offered(@names, offer.path, offer.name)
+    new.has(offer.path) and is_offered(@chosen, offer.path, offer.name)
   }
 
   claim every path in new {
-    if has_namesake(@names, path) {
+    if has_namesake(@chosen, path) {
       any offer in result { offer.path == path }
     }
   }
@@ -262,12 +262,12 @@ data Line { name: Text, path: Text }
 
 // Returns the line that's first by its path, of those with each last part and no `~` in their name.
 fn NamesFile.first_namesakes(self) -> Map<LastPart, Line> {
-  claim every path, name in @names {
+  claim every path, name in @chosen {
     name.has('~') or (result.get(last_part(path)) is some(line) and line.path <= path.spelled())
   }
 
   claim every part, line in result {
-    any path, name in @names {
+    any path, name in @chosen {
       last_part(path) == part
         and not name.has('~')
         and line.name == name
@@ -276,7 +276,7 @@ fn NamesFile.first_namesakes(self) -> Map<LastPart, Line> {
   }
 
   var first = Map<LastPart, Line>()
-  for path, name in @names {
+  for path, name in @chosen {
     if name.has('~') { continue }
 
     (part, spelled) = (last_part(path), path.spelled())
@@ -295,7 +295,7 @@ fn last_part(path: TreePath) -> LastPart {
 
 // Returns the entries that have no line. The first entry is the root, which needs none.
 pub fn NamesFile.unnamed(self, entries: [Entry]) -> List<Entry> {
-  entries[1..].filter(entry => not @names.has(entry.tree_path()))
+  entries[1..].filter(entry => not @chosen.has(entry.tree_path()))
 }
 
 // Adds lines to a file's text, whose last line may have no ending.

@@ -16,7 +16,7 @@ fn refusal(text: [u8]) -> (Size, Problem)? {
 test "a line gives a name to a file or a folder" {
   (mark, ending, last_ending) = (each("", "\u{feff}"), each("\n", "\r\n"), each("", "\n", "\r\n"))
   lines = ["# Owls", "TAWNY = Europe/Owls/Tawny/", "", `A.WAV = a = b\\c.wav`, `B =  #caf\x{e9} `]
-  expect parse("{mark}{lines.join(ending)}{last_ending}").names == Map.of_pairs([
+  expect parse("{mark}{lines.join(ending)}{last_ending}").chosen == Map.of_pairs([
     (folder("Europe/Owls/Tawny"), "TAWNY"),
     (file(`a = b\c.wav`), "A.WAV"),
     (file(" #caf\u{10fee9} "), "B"),
@@ -47,7 +47,7 @@ test "a path has to be one that a tree could have" {
   expect refusal("A = " + each("...", ".a/", "a../b", " ")) is none
 
   // This isn't a slash, but the report's spelling of a name that has U+10FE2F.
-  expect parse(`A = a\x{2f}b`).names.has(file(system.decode_file_name("a\u{10fe2f}b")))
+  expect parse(`A = a\x{2f}b`).chosen.has(file(system.decode_file_name("a\u{10fe2f}b")))
 }
 
 test "a path has one line, and a file isn't the folder of that name" {
@@ -81,7 +81,7 @@ test "the line that's added for any name is read back" (start: Text, bytes: List
   name = system.decode_file_name(concat([start, bytes, "z"]).filter(byte => byte is not 0 | '/'))
   files = for_both(["{name}/{name}"])
   read_back = parse(parse("").lines_to_add(files))
-  expect read_back.names.keys() == [folder(name), file("{name}/{name}")]
+  expect read_back.chosen.keys() == [folder(name), file("{name}/{name}")]
   expect read_back.lines_to_add(files) == ""
 }
 
@@ -220,7 +220,7 @@ test "just the first repeat is refused, and names can add to any other file" (
   var tree = List<Scanned>()
   for path in changes { change_tree(edit tree, path.text(), :both) }
   longer = parse(after_names(text, tree, reuse: each(false, true)))
-  expect parse(text).names.all((path, name) => longer.names.get(path) == name)
+  expect parse(text).chosen.all((path, name) => longer.chosen.get(path) == name)
   _ = card.plan(tree, none, longer)
 }
 

@@ -7,12 +7,12 @@ pub proof fn names_are_repeatable(
   relisted: List<Scanned>,
   size: CardSize?,
   other_size: CardSize?,
-  chosen: NamesFile?,
+  names_file: NamesFile?,
   device: Device,
 ) {
   require is_permutation(files, relisted), files.all_distinct(file => file.path)
-  claim if plan(files, size, chosen) returns card
-      and plan(relisted, other_size, chosen) returns again {
+  claim if plan(files, size, names_file) returns card
+      and plan(relisted, other_size, names_file) returns again {
     card.view(device).entries == again.view(device).entries
   }
 
@@ -35,24 +35,24 @@ proof fn have_one_order(files: List<Scanned>, relisted: List<Scanned>) {
 pub proof fn paths_keep_their_meaning(
   files: List<Scanned>,
   size: CardSize?,
-  chosen: NamesFile,
+  names_file: NamesFile,
   later_files: List<Scanned>,
   later_size: CardSize?,
-  later_chosen: NamesFile,
+  later_names_file: NamesFile,
   i: Size,
   j: Size,
 ) {
-  require every path, name in chosen.names { later_chosen.names.get(path) == name }
-  claim if plan(files, size, chosen) returns card
-      and plan(later_files, later_size, later_chosen) returns later
+  require every path, name in names_file.chosen { later_names_file.chosen.get(path) == name }
+  claim if plan(files, size, names_file) returns card
+      and plan(later_files, later_size, later_names_file) returns later
       and have_one_path(card.player.volume.records, i, later.player.volume.records, j) {
     card.player.entries[i].tree_path() == later.player.entries[j].tree_path()
   }
 
-  if plan(files, size, chosen) returns card
-      and plan(later_files, later_size, later_chosen) returns later
+  if plan(files, size, names_file) returns card
+      and plan(later_files, later_size, later_names_file) returns later
       and have_one_path(card.player.volume.records, i, later.player.volume.records, j) {
-    have_one_source(card, i, later, j, later_chosen)
+    have_one_source(card, i, later, j, later_names_file)
   }
 }
 

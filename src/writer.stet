@@ -1,4 +1,4 @@
-// Writes the file that stands for the card.
+// Writes the card file. reader.stet reads it back.
 import error
 import file_changes
 import io
