@@ -2,6 +2,7 @@
 import system
 import ./directory { Entry, SourceFile }
 import ./names
+import ./namesakes
 import ./spelling
 import ./tree_path { TreePath }
 
@@ -158,139 +159,8 @@ fn NamesFile.new_entries(self, files: [SourceFile], reuse: Bool) -> List<Entry> 
   if not reuse { return by_rules }
 
   // The others are named again, around the names that are reused.
-  longer = @with_reused(by_rules.map(entry => entry.tree_path()))
-  @unnamed(directory.plan(:player, files, longer.chosen))
-}
-
-// Adds a line for each new entry that has a namesake, unless that name is taken in its folder.
-fn NamesFile.with_reused(self, new: [TreePath]) -> NamesFile {
-  proved require every path in new { not @chosen.has(path) }
-  claim every path, name in @chosen { result.chosen.get(path) == name }
-
-  // A line that's added is for a new entry, and has the name of its first namesake.
-  claim every path, name in result.chosen {
-    @chosen.has(path) or (new.has(path) and is_offered(@chosen, path, name))
-  }
-
-  // That name is always given in the entry's folder, so the entry only loses it to another.
-  claim every path in new {
-    if has_namesake(@chosen, path) {
-      any holder, name in result.chosen {
-        is_offered(@chosen, path, name)
-          and directory.folder_on_card(:player, holder) == directory.folder_on_card(:player, path)
-      }
-    }
-  }
-
-  offers = @offers_for(new)
-  var chosen = copy @chosen
-  var taken = Set.of(@chosen.map((path, name) => (directory.folder_on_card(:player, path), name)))
-  for at, offer in offers {
-    invariant every path, name in chosen {
-      names.is_legal(:player, name) and taken.has((directory.folder_on_card(:player, path), name))
-    }
-
-    invariant has_no_clash(chosen)
-    invariant every path, name in @chosen { chosen.get(path) == name }
-    invariant every path, name in chosen { @chosen.has(path) or offers.has(Offer { path, name }) }
-    invariant every place in taken {
-      any path, name in chosen { place == (directory.folder_on_card(:player, path), name) }
-    }
-
-    invariant every done in offers[..at] {
-      taken.has((directory.folder_on_card(:player, done.path), done.name))
-    }
-
-    if taken.add((directory.folder_on_card(:player, offer.path), offer.name)) {
-      chosen[offer.path] = offer.name
-    }
-  }
-
-  NamesFile { chosen, padded: @padded }
-}
-
-// Whether this is the name of the entry's namesake whose path is first.
-spec fn is_offered(chosen: Map<TreePath, Text>, path: TreePath, name: Str) -> Bool {
-  any line, given in chosen {
-    given == name and is_namesake(line, given, path) and every other, other_name in chosen {
-      if is_namesake(other, other_name, path) { line.spelled() <= other.spelled() }
-    }
-  }
-}
-
-spec fn has_namesake(chosen: Map<TreePath, Text>, path: TreePath) -> Bool {
-  any line, name in chosen { is_namesake(line, name, path) }
-}
-
-spec fn is_namesake(line: TreePath, name: Str, path: TreePath) -> Bool {
-  line.own_name() == path.own_name() and line.is_folder == path.is_folder and not name.has('~')
-}
-
-// Returns an offer for each new entry that has a namesake, in the order in which they choose.
-fn NamesFile.offers_for(self, new: [TreePath]) -> List<Offer> {
-  claim every offer in result {
-    new.has(offer.path) and is_offered(@chosen, offer.path, offer.name)
-  }
-
-  claim every path in new {
-    if has_namesake(@chosen, path) {
-      any offer in result { offer.path == path }
-    }
-  }
-
-  namesakes = @first_namesakes()
-  var offers = new.filter_map(path => {
-    namesake = try namesakes.get(last_part(path))
-    Offer { path, name: namesake.name }
-  })
-
-  offers.sort_by(offer => (offer.rank(), offer.path.text.count("/"), offer.path.text[..]))
-  offers
-}
-
-// A new entry, and its namesake's name.
-data Offer { path: TreePath, name: Text }
-
-// As in the rules, whoever has to change least chooses first.
-fn Offer.rank(self) -> Int {
-  own_name = @path.own_name()
-  if own_name == @name { 0 } else if own_name.upper_ascii() == @name { 1 } else { 2 }
-}
-
-// `path` is as the line spells it.
-data Line { name: Text, path: Text }
-
-// Returns the line that's first by its path, of those with each last part and no `~` in their name.
-fn NamesFile.first_namesakes(self) -> Map<LastPart, Line> {
-  claim every path, name in @chosen {
-    name.has('~') or (result.get(last_part(path)) is some(line) and line.path <= path.spelled())
-  }
-
-  claim every part, line in result {
-    any path, name in @chosen {
-      last_part(path) == part
-        and not name.has('~')
-        and line.name == name
-        and line.path == path.spelled()
-    }
-  }
-
-  var first = Map<LastPart, Line>()
-  for path, name in @chosen {
-    if name.has('~') { continue }
-
-    (part, spelled) = (last_part(path), path.spelled())
-    if first.get(part) is some(other) and other.path <= spelled { continue }
-    first[part] = Line { name, path: spelled }
-  }
-
-  first
-}
-
-data LastPart { name: Text, is_folder: Bool }
-
-fn last_part(path: TreePath) -> LastPart {
-  LastPart { name: path.own_name(), is_folder: path.is_folder }
+  longer = namesakes.with_reused(self, by_rules.map(entry => entry.tree_path()))
+  @unnamed(directory.plan(:player, files, longer))
 }
 
 // Returns the entries that have no line. The first entry is the root, which needs none.
