@@ -14,6 +14,7 @@ const tablet_extension_size = 16
 const player_characters = ascii_set("ABCDEFGHIJKLMNOPQRSTUVWXYZ0123456789_-~")
 const word_breaks = ascii_set(" _-.")
 
+// How a name came to differ from the entry's own. `precedence` goes by the order of these rows.
 pub table Change | reason: Str {
   kept           | ""
   upper_cased    | "upper case"
@@ -94,10 +95,7 @@ pub fn assign(
     is_legal(device, entry.name) and not reserved.has(entry.name)
   }
 
-  // Whoever has to change least chooses first, and then a folder that wasn't lifted.
-  paths.sort_by(
-    path => (Int(least_change(device, path.own_name())), path.text.count("/"), path.text[..])
-  )
+  paths.sort_by(path => precedence(path, least_change(device, path.own_name())))
 
   // So all the legal names come first.
   prove every j in 0..paths.size {
@@ -165,6 +163,12 @@ pub fn assign(
   }
 
   named
+}
+
+// The order in which the entries of a folder choose their names. Whoever has to change least is
+// first, then the one from the shallower folder, and then the first by path.
+pub fn precedence(path: TreePath, change: Change) -> (Int, Int, Str) {
+  (Int(change), path.text.count("/"), path.text)
 }
 
 pub fn is_legal(device: Device, name: Str) -> Bool {

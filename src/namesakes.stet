@@ -1,7 +1,7 @@
 // `names --reuse`: gives a new entry the name of its namesake, which is a line whose path has the
 // same last part.
 import ./directory
-import ./names
+import ./names { Change }
 import ./names_file { NamesFile, has_no_clash }
 import ./tree_path { TreePath }
 
@@ -99,14 +99,15 @@ fn offers_for(chosen: Map<TreePath, Text>, new: [TreePath]) -> List<Offer> {
     Offer { path, name: namesake.name }
   })
 
-  offers.sort_by(offer => (offer.rank(), offer.path.text.count("/"), offer.path.text[..]))
+  offers.sort_by(offer => names.precedence(offer.path, offer.change()))
   offers
 }
 
-// As in the rules, whoever has to change least chooses first.
-fn Offer.rank(self) -> Int {
+// How far the name that's offered is from the entry's own.
+fn Offer.change(self) -> Change {
   own_name = @path.own_name()
-  if own_name == @name { 0 } else if own_name.upper_ascii() == @name { 1 } else { 2 }
+  if own_name == @name { return :kept }
+  if own_name.upper_ascii() == @name { :upper_cased } else { :chosen }
 }
 
 data Namesake { name: Text, spelled: Text }
