@@ -12,9 +12,10 @@ import ./card
 import ./card_file { CardFile }
 import ./device { Device }
 import ./directory { SourceFile }
+import ./suspects { Suspect }
 import ./writer
 import ./layout { CardSize }
-import ./names_file { NamesFile, Suspect }
+import ./names_file { NamesFile }
 import ./reader
 import ./report
 import ./selection { Pattern, Selection }
@@ -124,7 +125,7 @@ fn build(folder: Path, card_path: Path, options: BuildOptions) {
 
   scanned = source.scan(tree, paths, selection)
   if names_file is some(file) {
-    warn_of_suspects(file.suspects(scanned.map(found => SourceFile {
+    warn_of_suspects(suspects.find(file, scanned.map(found => SourceFile {
       path: found.path,
       audience: found.audience,
       content: 0,
@@ -157,16 +158,16 @@ fn add_names(folder: Path, file: Path, options: NamesOptions) {
 
   // Names don't depend on the files' bytes, so those aren't read.
   files = paths.map(path => SourceFile { path, audience: selection.audience_of(path), content: 0 })
-  var added = "", suspects = List<Suspect>()
+  var added = "", suspect_lines = List<Suspect>()
   io.update(file, saved => {
     text = saved else []
     parsed = names_file.parse(text)
-    suspects = parsed.suspects(files)
+    suspect_lines = suspects.find(parsed, files)
     added = parsed.lines_to_add(files, options.reuse)
     names_file.appended(text, added)
   })
 
-  warn_of_suspects(suspects)
+  warn_of_suspects(suspect_lines)
   io.write_stdout(added)
 }
 
@@ -183,8 +184,8 @@ fn warn_of_unused_patterns(selection: Selection, paths: [Text]) {
   }
 }
 
-fn warn_of_suspects(suspects: [Suspect]) {
-  for suspect in suspects { io.print_error("twocard: warning: {suspect}") }
+fn warn_of_suspects(lines: [Suspect]) {
+  for suspect in lines { io.print_error("twocard: warning: {suspect}") }
 }
 
 fn run(command: Command) {

@@ -12,7 +12,7 @@ const byte_order_mark = "\u{feff}"
 // The name that each line gives, whether or not its path is still in the tree.
 pub type NamesFile {
   pub readonly chosen: Map<TreePath, Text>,
-  padded: List<(Size, TreePath)>,  // the lines, by number, whose paths may have a slip in them
+  line_numbers: List<Size>,  // in the order of `chosen`
 }
   claim every _, name in @chosen { names.is_legal(:player, name) }
   claim has_no_clash(@chosen)
@@ -56,8 +56,8 @@ BadLine is Shown {
 }
 
 pub fn parse(text: [u8]) -> NamesFile fails BadLine uses nothing {
-  var chosen = Map<TreePath, Text>(), padded = List<(Size, TreePath)>()
-  var line_of_path = Map<TreePath, Size>(), line_of_name = Map<(Text, Text), Size>()
+  var chosen = Map<TreePath, Text>(), line_numbers = List<Size>()
+  var line_of_name = Map<(Text, Text), Size>()
   for at, line in (text.strip_prefix(byte_order_mark) else text).lines() {
     invariant every path, name in chosen {
       names.is_legal(:player, name)
@@ -70,8 +70,8 @@ pub fn parse(text: [u8]) -> NamesFile fails BadLine uses nothing {
 
     number = at + 1
     (name, path) = parse_line(line) catch problem { fail BadLine { number, problem } }
-    if line_of_path.get(path) is some(earlier) {
-      fail BadLine { number, problem: :repeated_path(earlier) }
+    if chosen.position(path) is some(earlier) {
+      fail BadLine { number, problem: :repeated_path(line_numbers[earlier]) }
     }
 
     place = (directory.folder_on_card(:player, path), name)
@@ -79,64 +79,32 @@ pub fn parse(text: [u8]) -> NamesFile fails BadLine uses nothing {
       fail BadLine { number, problem: :repeated_name(earlier) }
     }
 
-    if is_padded(path.text) { padded.push((number, path)) }
-    line_of_path[path] = number
+    line_numbers.push(number)
     line_of_name[place] = number
     chosen[path] = name
   }
 
-  NamesFile { chosen, padded }
+  NamesFile { chosen, line_numbers }
 }
 
-fn is_padded(path: Str) -> Bool {
-  path.starts_with(" ") or path.ends_with(" ") or path.contains(" #")
+fn parse_line(line: [u8]) -> (Text, TreePath) fails Problem {
+  text = line.utf8() else fail :malformed
+  (name, some(shown)) = text.cut_text(" = ") else fail :malformed
+  if not names.is_legal(:player, name) { fail :illegal_name }
+
+  (source, is_folder) = spelling.read_path(shown) else fail :misspelled_path
+  if not source.split('/').all(part => could_be_in_a_tree(part)) { fail :impossible_path }
+  (name, TreePath { text: source, is_folder })
 }
 
-// A line whose path the player doesn't have, and the path of an entry that has no line. They're
-// spelled alike, but for the line's extra spaces or comment.
-pub data Suspect { number: Size, meant: Text }
-
-Suspect is Shown {
-  fn text(self) -> Text { "line {@number} of the names file may be meant for {@meant}" }
+fn could_be_in_a_tree(name: Str) -> Bool {
+  // A listing has escapes only for bytes that aren't UTF-8.
+  bytes = system.encode_file_name(name) else return false
+  system.decode_file_name(bytes) == name and name is not "" | "." | ".." and not bytes.has(0)
 }
 
-// Returns them in the file's order.
-pub fn NamesFile.suspects(self, files: [SourceFile]) -> List<Suspect> uses nothing {
-  if @padded.is_empty() { return [] }
-
-  present = Set.of(directory.tree_paths(:player, files))
-  var unnamed = Map<Text, List<Text>>(), longest = 0
-  for path in present {
-    if @chosen.has(path) { continue }
-
-    spelled = path.spelled()
-    longest = max(longest, spelled.size)
-    unnamed.get_or_insert(spelled.trim_chars(" "), []).push(spelled)
-  }
-
-  @padded.filter_map(((number, path)) => {
-    if present.has(path) { return none }
-    Suspect { number, meant: try first_meant(path.spelled(), unnamed, longest) }
-  })
-}
-
-// `paths` is keyed by each path without its outer spaces, and none has more than `longest` bytes.
-fn first_meant(written: Str, paths: Map<Text, List<Text>>, longest: Int) -> Text? {
-  var fitting = List<Text>()
-
-  // A path may have " #" in it, so the comment could start at any of them, or there may be none.
-  for end in written.find_all_bytes(" #") + [written.size] {
-    uncommented = written[..end]
-    bare = uncommented.trim_chars(" ")
-    if bare.size > longest { break }
-
-    // The line has to have at least the path's own spaces.
-    if paths.get(bare) is some(alike) {
-      fitting += alike.filter(path => uncommented.contains(path))
-    }
-  }
-
-  copy fitting.min()
+pub fn NamesFile.line_number(self, path: TreePath) -> Size {
+  @line_numbers[@chosen.position(path) else panic("this is only asked of a path that has a line")]
 }
 
 // Returns a line for each of the player's entries that has none. It's named by the rules, unless
@@ -174,20 +142,4 @@ pub fn appended(text: [u8], lines: Str) -> List<u8> {
 
   needs_ending = not lines.is_empty() and not text.is_empty() and not text.ends_with("\n")
   concat([text, if needs_ending { "\n" } else { "" }, lines])
-}
-
-fn parse_line(line: [u8]) -> (Text, TreePath) fails Problem {
-  text = line.utf8() else fail :malformed
-  (name, some(shown)) = text.cut_text(" = ") else fail :malformed
-  if not names.is_legal(:player, name) { fail :illegal_name }
-
-  (source, is_folder) = spelling.read_path(shown) else fail :misspelled_path
-  if not source.split('/').all(part => could_be_in_a_tree(part)) { fail :impossible_path }
-  (name, TreePath { text: source, is_folder })
-}
-
-fn could_be_in_a_tree(name: Str) -> Bool {
-  // A listing has escapes only for bytes that aren't UTF-8.
-  bytes = system.encode_file_name(name) else return false
-  system.decode_file_name(bytes) == name and name is not "" | "." | ".." and not bytes.has(0)
 }

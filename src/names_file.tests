@@ -222,16 +222,3 @@ test "just the first repeat is refused, and names can add to any other file" (
   expect parse(text).chosen.all((path, name) => longer.chosen.get(path) == name)
   _ = card.plan(tree, none, longer)
 }
-
-test "a line is meant for the first entry that fits, and never for one with more spaces" {
-  expect parse("A = a #1 #2").suspects(for_both(["a #1", "a"]))
-    == [Suspect { number: 1, meant: "a" }]
-  expect parse("A =  a ").suspects(for_both(["a", "a ", " a"]))
-    == [Suspect { number: 1, meant: " a" }]
-  expect parse("A = a ").suspects(for_both([" a", "a  "])) == []
-}
-
-test "a line with a million spaces or comments is soon judged" {
-  line = "A = {" ".repeat(1_000_000)}a{" #".repeat(1_000_000)}"
-  expect parse(line).suspects(for_both(["a"])) == [Suspect { number: 1, meant: "a" }]
-}
