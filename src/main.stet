@@ -16,6 +16,7 @@ import ./suspects { Suspect }
 import ./writer
 import ./layout { CardSize }
 import ./names_file { NamesFile }
+import ./new_lines
 import ./reader
 import ./report
 import ./selection { Pattern, Selection }
@@ -163,8 +164,8 @@ fn add_names(folder: Path, file: Path, options: NamesOptions) {
     text = saved else []
     parsed = names_file.parse(text)
     suspect_lines = suspects.find(parsed, files)
-    added = parsed.lines_to_add(files, options.reuse)
-    names_file.appended(text, added)
+    added = new_lines.to_add(parsed, files, options.reuse)
+    new_lines.appended(text, added)
   })
 
   warn_of_suspects(suspect_lines)

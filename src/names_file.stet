@@ -1,8 +1,7 @@
-// The text file in which the guide keeps the player's names, with a line for each entry.
+// Reads the text file in which the guide keeps the player's names, with a line for each entry.
 import system
-import ./directory { Entry, SourceFile }
+import ./directory { Entry }
 import ./names
-import ./namesakes
 import ./spelling
 import ./tree_path { TreePath }
 
@@ -107,39 +106,7 @@ pub fn NamesFile.line_number(self, path: TreePath) -> Size {
   @line_numbers[@chosen.position(path) else panic("this is only asked of a path that has a line")]
 }
 
-// Returns a line for each of the player's entries that has none. It's named by the rules, unless
-// `reuse` gives it the name of a namesake.
-pub fn NamesFile.lines_to_add(self, files: [SourceFile], reuse: Bool = false) -> Text uses nothing {
-  var lines = @new_entries(files, reuse).map(entry => (entry.tree_path().spelled(), entry.name))
-  lines.sort()
-  lines.map(((path, name)) => "{name} = {path}\n").join("")
-}
-
-fn NamesFile.new_entries(self, files: [SourceFile], reuse: Bool) -> List<Entry> {
-  // No new entry gets a name that the file gives in its folder, so no old name plays another bird.
-  claim every entry in result {
-    not @chosen.has(entry.tree_path()) and directory.respects(:player, @chosen, entry)
-  }
-
-  claim if not reuse { result == @unnamed(directory.plan(:player, files, @chosen)) }
-
-  by_rules = @unnamed(directory.plan(:player, files, @chosen))
-  if not reuse { return by_rules }
-
-  // The others are named again, around the names that are reused.
-  longer = namesakes.with_reused(self, by_rules.map(entry => entry.tree_path()))
-  @unnamed(directory.plan(:player, files, longer))
-}
-
 // Returns the entries that have no line. The first entry is the root, which needs none.
 pub fn NamesFile.unnamed(self, entries: [Entry]) -> List<Entry> {
   entries[1..].filter(entry => not @chosen.has(entry.tree_path()))
-}
-
-// Adds lines to a file's text, whose last line may have no ending.
-pub fn appended(text: [u8], lines: Str) -> List<u8> {
-  claim result.starts_with(text) and result.ends_with(lines)
-
-  needs_ending = not lines.is_empty() and not text.is_empty() and not text.ends_with("\n")
-  concat([text, if needs_ending { "\n" } else { "" }, lines])
 }

@@ -1,14 +1,15 @@
 import random
 import ./contents { Scanned }
 import ./directory { SourceFile }
-import ./names_file { appended, change_tree, for_both, parse, refusal }
+import ./names_file { for_both, parse, refusal }
+import ./new_lines { appended, change_tree }
 import ./samples { name_on, path_on }
 import ./spelling
 
 // Returns the lines that `names --reuse` adds, which the file has to be able to take.
 fn reusing(lines: [Str], paths: [Str]) -> List<Text> {
   text = lines.join("\n")
-  added = parse(text).lines_to_add(for_both(paths), reuse: true)
+  added = new_lines.to_add(parse(text), for_both(paths), reuse: true)
   expect refusal(appended(text, added)) is none
   added.lines().map(line => copy line)
 }
@@ -85,15 +86,15 @@ test "a new entry gets its namesake's name unless it's taken, and the rules name
 ) {
   (lines, files) = crowded_guide(seed)
   before = parse(lines.join("\n"))
-  added = before.lines_to_add(files, reuse: true).lines().map(line => copy line)
+  added = new_lines.to_add(before, files, reuse: true).lines().map(line => copy line)
   expect added.map(line => path_on(line))
-    == before.lines_to_add(files).lines().map(line => path_on(line))
+    == new_lines.to_add(before, files).lines().map(line => path_on(line))
   expect refusal((lines + added).join("\n")) is none
 
   reused = added.filter(line => name_of_namesake(lines, path_on(line)) == name_on(line))
   others = added.filter(line => not reused.has(line))
   with_reused = (lines + reused).join("\n")
-  expect parse(with_reused).lines_to_add(files) == others.map(line => "{line}\n").join("")
+  expect new_lines.to_add(parse(with_reused), files) == others.map(line => "{line}\n").join("")
 
   for line in others {
     if name_of_namesake(lines, path_on(line)) is some(name) {
@@ -105,10 +106,10 @@ test "a new entry gets its namesake's name unless it's taken, and the rules name
 test "the order of the file's lines, or of the tree's, never changes what names adds" (seed: u64) {
   reuse = each(false, true)
   var (lines, files) = crowded_guide(seed)
-  added = parse(lines.join("\n")).lines_to_add(files, reuse)
+  added = new_lines.to_add(parse(lines.join("\n")), files, reuse)
 
   var rng = random.new(seed)
   rng.shuffle(edit lines)
   rng.shuffle(edit files)
-  expect parse(lines.join("\n")).lines_to_add(files, reuse) == added
+  expect new_lines.to_add(parse(lines.join("\n")), files, reuse) == added
 }
