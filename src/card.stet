@@ -205,7 +205,10 @@ pub fn plan(take files: List<Scanned>, size: CardSize?, names_file: NamesFile? =
   if tablet.size - 1 > max_entries { fail :too_many_entries(:tablet, tablet.size - 1) }
 
   if names_file is some(file) {
-    unnamed = file.unnamed(player).map(entry => entry.tree_path().spelled())
+    // The root needs no line.
+    unnamed = file
+      .unnamed(player[1..], entry => entry.tree_path())
+      .map(entry => entry.tree_path().spelled())
     if unnamed.min() is some(first) { fail :unnamed(unnamed.size, first) }
   }
 

@@ -9,6 +9,11 @@ pub data Fingerprint { size: Size, digest: [u8; 32], checksum: u32 }
 // its audience is all of theirs.
 pub data Scanned { path: Text, audience: Audience, fingerprint: Fingerprint }
 
+// Returns the paths of the files that are meant for the device.
+pub fn meant_for(device: Device, scanned: [Scanned]) -> List<Str> {
+  scanned.filter_map(file => if file.audience.includes(device) { file.path[..] } else { none })
+}
+
 pub data Merged { contents: List<Scanned>, files: List<SourceFile> }
 
 pub fn merge(scanned: [Scanned]) -> Merged {

@@ -42,7 +42,7 @@ pub fn plan(device: Device, files: [SourceFile], chosen: Map<TreePath, Text> = M
 
   meant = files.filter(file => file.audience.includes(device))
   content_of = Map.of(meant, file => (file.path, file.content))
-  var members = group_by_folder(device, meant)
+  var members = group_by_folder(device, meant.map(file => file.path[..]))
   reserved = reserved_by_folder(device, chosen)
 
   var entries: List<Entry> = [
@@ -81,6 +81,16 @@ pub fn plan(device: Device, files: [SourceFile], chosen: Map<TreePath, Text> = M
   // The queue is empty, so no folder is left over.
   prove every folder, _ in members { false } by { none_is_left(members, folder) }
   entries
+}
+
+// Plans from the paths of the device's files alone, which is all that their names depend on. Until
+// the files have been read, each counts as a content of its own.
+pub fn plan_unread(device: Device, files: [Str], chosen: Map<TreePath, Text>) -> List<Entry> {
+  claim result.size >= 1 and every i in 1..result.size { respects(device, chosen, result[i]) }
+
+  unread =
+    List.filled_by(files.size, i => SourceFile { path: files[i], audience: :both, content: i })
+  plan(device, unread, chosen)
 }
 
 // Names what one folder holds, and adds those entries in the order of their names.
@@ -181,15 +191,15 @@ spec fn is_folder_of(device: Device, folder: Str, path: TreePath) -> Bool {
   folder == folder_on_card(device, path)
 }
 
-// Returns the device's files and folders, without naming them.
-pub fn tree_paths(device: Device, files: [SourceFile]) -> List<TreePath> {
-  group_by_folder(device, files.filter(file => file.audience.includes(device))).values().join([])
+// Returns the files and folders that the device has if it's given these files, without naming them.
+pub fn tree_paths(device: Device, files: [Str]) -> List<TreePath> {
+  group_by_folder(device, files).values().join([])
 }
 
 // Returns what each folder holds on the card, by the folder's path in the source tree.
-fn group_by_folder(device: Device, files: [SourceFile]) -> Map<Text, List<TreePath>> {
+fn group_by_folder(device: Device, files: [Str]) -> Map<Text, List<TreePath>> {
   claim every source: Text {
-    waiting_at(result, source) == files.count(file => file.path == source)
+    waiting_at(result, source) == files.count(file => file == source)
   }
 
   claim is_grouped(device, result)
@@ -198,19 +208,19 @@ fn group_by_folder(device: Device, files: [SourceFile]) -> Map<Text, List<TreePa
   var members = Map<Text, List<TreePath>>()
   for at, file in files {
     invariant every source: Text {
-      waiting_at(members, source) == files[..at].count(done => done.path == source)
+      waiting_at(members, source) == files[..at].count(done => done == source)
     }
 
     invariant is_grouped(device, members)
     invariant every folder, _ in members { folder.is_empty() or is_listed(members, folder) }
 
-    var path = TreePath { text: file.path, is_folder: false }
+    var path = TreePath { text: file, is_folder: false }
     loop {
-      invariant if path.is_folder { not path.text.is_empty() } else { path.text == file.path }
+      invariant if path.is_folder { not path.text.is_empty() } else { path.text == file }
       invariant every source: Text {
         waiting_at(members, source)
-          == files[..at].count(done => done.path == source)
-            + if path.is_folder and file.path == source { 1 } else { 0 }
+          == files[..at].count(done => done == source)
+            + if path.is_folder and file == source { 1 } else { 0 }
       }
 
       invariant is_grouped(device, members)

@@ -10,8 +10,8 @@ import system
 import tasks
 import ./card
 import ./card_file { CardFile }
+import ./contents
 import ./device { Device }
-import ./directory { SourceFile }
 import ./suspects { Suspect }
 import ./writer
 import ./layout { CardSize }
@@ -126,11 +126,7 @@ fn build(folder: Path, card_path: Path, options: BuildOptions) {
 
   scanned = source.scan(tree, paths, selection)
   if names_file is some(file) {
-    warn_of_suspects(suspects.find(file, scanned.map(found => SourceFile {
-      path: found.path,
-      audience: found.audience,
-      content: 0,
-    })))
+    warn_of_suspects(suspects.find(file, contents.meant_for(:player, scanned)))
   }
 
   planned = card.plan(scanned, options.size?.bytes, names_file)
@@ -158,7 +154,7 @@ fn add_names(folder: Path, file: Path, options: NamesOptions) {
   warn_of_unused_patterns(selection, paths)
 
   // Names don't depend on the files' bytes, so those aren't read.
-  files = paths.map(path => SourceFile { path, audience: selection.audience_of(path), content: 0 })
+  files = selection.meant_for(:player, paths)
   var added = "", suspect_lines = List<Suspect>()
   io.update(file, saved => {
     text = saved else []

@@ -1,6 +1,6 @@
 // Reads the text file in which the guide keeps the player's names, with a line for each entry.
 import system
-import ./directory { Entry }
+import ./directory
 import ./names
 import ./spelling
 import ./tree_path { TreePath }
@@ -106,7 +106,7 @@ pub fn NamesFile.line_number(self, path: TreePath) -> Size {
   @line_numbers[@chosen.position(path) else panic("this is only asked of a path that has a line")]
 }
 
-// Returns the entries that have no line. The first entry is the root, which needs none.
-pub fn NamesFile.unnamed(self, entries: [Entry]) -> List<Entry> {
-  entries[1..].filter(entry => not @chosen.has(entry.tree_path()))
+// Returns the entries that have no line.
+pub fn NamesFile.unnamed<T: Copy>(self, entries: [T], path_of: fn(T) -> TreePath) -> List<T> {
+  entries.filter(entry => not @chosen.has(path_of(entry)))
 }

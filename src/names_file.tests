@@ -1,6 +1,5 @@
 import ./card
 import ./contents { Scanned }
-import ./directory { SourceFile }
 import ./new_lines { DrawnPath, Part, after_names, change_tree }
 
 pub fn file(source: Str) -> TreePath { TreePath { text: source, is_folder: false } }
@@ -64,10 +63,6 @@ test "a name is given once in each of the player's folders, after lifting" {
   expect refusal("# One\nA = {first}\nB = c\nA = {second}") == (4, :repeated_name(2))
   expect refusal("A = eu/\nA = eu/a\nA = eu/owls/a\nA = eu/owls/tawny/a\nA = us/owls/tawny/")
     is none
-}
-
-pub fn for_both(paths: [Str]) -> List<SourceFile> {
-  paths.map(path => SourceFile { path, audience: :both, content: 0 })
 }
 
 data DrawnLine { is_named_a: Bool, path: DrawnPath, is_folder: Bool }

@@ -1,7 +1,6 @@
 import random
 import ./contents { Scanned }
-import ./directory { SourceFile }
-import ./names_file { for_both, parse, refusal }
+import ./names_file { parse, refusal }
 import ./new_lines { appended, change_tree }
 import ./samples { name_on, path_on }
 import ./spelling
@@ -9,7 +8,7 @@ import ./spelling
 // Returns the lines that `names --reuse` adds, which the file has to be able to take.
 fn reusing(lines: [Str], paths: [Str]) -> List<Text> {
   text = lines.join("\n")
-  added = new_lines.to_add(parse(text), for_both(paths), reuse: true)
+  added = new_lines.to_add(parse(text), paths, reuse: true)
   expect refusal(appended(text, added)) is none
   added.lines().map(line => copy line)
 }
@@ -55,7 +54,7 @@ test "a reused name is taken before the rules name the others, and frees the ent
 
 // Returns a file's lines and a tree, from so few parts and names that they're full of namesakes and
 // of clashes. `a b/` is before `a/`, and a line break is before `A` only until it's escaped.
-fn crowded_guide(seed: u64) -> (List<Text>, List<SourceFile>) {
+fn crowded_guide(seed: u64) -> (List<Text>, List<Text>) {
   var rng = random.new(seed), lines = List<Text>(), tree = List<Scanned>()
   (parts, given): (List<Text>, List<Text>) = (["A", "a", "a b", "\n"], ["A", "B", "C", "A~1"])
   for _ in 0..rng.below(60) {
@@ -68,7 +67,7 @@ fn crowded_guide(seed: u64) -> (List<Text>, List<SourceFile>) {
     }
   }
 
-  (lines, contents.merge(tree).files)
+  (lines, tree.map(file => file.path))
 }
 
 // The last part as it's spelled, with its slash if it's a folder's.

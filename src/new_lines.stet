@@ -1,33 +1,36 @@
 // Works out what the `names` command adds to a names file.
-import ./directory { Entry, SourceFile }
+import ./directory { Entry }
 import ./names_file { NamesFile }
 import ./namesakes
+import ./tree_path { TreePath }
 
 // Returns a line for each of the player's entries that has none. It's named by the rules, unless
-// `reuse` gives it the name of a namesake.
-pub fn to_add(file: NamesFile, files: [SourceFile], reuse: Bool = false) -> Text uses nothing {
+// `reuse` gives it the name of a namesake. `files` has the paths of the player's files.
+pub fn to_add(file: NamesFile, files: [Str], reuse: Bool = false) -> Text uses nothing {
   var lines =
     new_entries(file, files, reuse).map(entry => (entry.tree_path().spelled(), entry.name))
   lines.sort()
   lines.map(((path, name)) => "{name} = {path}\n").join("")
 }
 
-fn new_entries(file: NamesFile, files: [SourceFile], reuse: Bool) -> List<Entry> {
+fn new_entries(file: NamesFile, files: [Str], reuse: Bool) -> List<Entry> {
   // No new entry gets a name that the file gives in its folder, so no old name plays another bird.
   claim every entry in result {
     not file.chosen.has(entry.tree_path()) and directory.respects(:player, file.chosen, entry)
   }
 
-  claim if not reuse {
-    result == file.unnamed(directory.plan(:player, files, file.chosen))
-  }
+  claim if not reuse { result == named_around(file, files, file.chosen) }
 
-  by_rules = file.unnamed(directory.plan(:player, files, file.chosen))
-  if not reuse { return by_rules }
+  if not reuse { return named_around(file, files, file.chosen) }
 
-  // The others are named again, around the names that are reused.
-  longer = namesakes.with_reused(file, by_rules.map(entry => entry.tree_path()))
-  file.unnamed(directory.plan(:player, files, longer))
+  new = file.unnamed(directory.tree_paths(:player, files), path => path)
+  named_around(file, files, namesakes.with_reused(file, new))
+}
+
+// Returns the entries that have no line. The rules name those that `chosen` has no name for.
+fn named_around(file: NamesFile, files: [Str], chosen: Map<TreePath, Text>) -> List<Entry> {
+  // The first entry is the root, which needs no line.
+  file.unnamed(directory.plan_unread(:player, files, chosen)[1..], entry => entry.tree_path())
 }
 
 // Adds lines to a file's text, whose last line may have no ending.

@@ -2,20 +2,21 @@ import system
 import ./card { Card }
 import ./contents { Scanned }
 import ./device { Audience }
-import ./names_file { file, folder, for_both, parse }
+import ./names_file { file, folder, parse }
 import ./samples { path_on, scanned }
 import ./volume
 
 test "new lines are in the byte order of their paths as spelled" {
-  lines = to_add(parse(""), for_both(["a0", "a/z", "a.b", "a\n", "a]", "B"])).lines()
+  lines = to_add(parse(""), ["a0", "a/z", "a.b", "a\n", "a]", "B"]).lines()
   expect lines.map(line => path_on(line)) == ["B", "a.b", "a/", "a/z", "a0", `a\u{a}`, "a]"]
 }
 
 test "the line that's added for any name is read back" (start: Text, bytes: List<u8>) {
   name = system.decode_file_name(concat([start, bytes, "z"]).filter(byte => byte is not 0 | '/'))
-  files = for_both(["{name}/{name}"])
+  path = "{name}/{name}"
+  files: List<Str> = [path]
   read_back = parse(to_add(parse(""), files))
-  expect read_back.chosen.keys() == [folder(name), file("{name}/{name}")]
+  expect read_back.chosen.keys() == [folder(name), file(path)]
   expect to_add(read_back, files) == ""
 }
 
@@ -44,7 +45,7 @@ pub fn change_tree(edit tree: List<Scanned>, path: Str, audience: Audience?) {
 
 // What the `names` command makes of a file's text.
 pub fn after_names(text: [u8], tree: [Scanned], reuse: Bool = false) -> List<u8> {
-  appended(text, to_add(parse(text), contents.merge(tree).files, reuse))
+  appended(text, to_add(parse(text), contents.meant_for(:player, tree), reuse))
 }
 
 // Returns each path on the player, and the path in the tree that it leads to.

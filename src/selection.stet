@@ -1,6 +1,6 @@
 // Decides which devices each file is meant for.
 import glob { GitPattern }
-import ./device { Audience }
+import ./device { Audience, Device }
 
 // A pattern as in a .gitignore file.
 pub type Pattern { written: Text, parsed: GitPattern }
@@ -41,4 +41,9 @@ pub fn Selection.audience_of(self, path: Str) -> Audience fails Conflict {
 // Returns the patterns that cover no file, which may have been mistyped.
 pub fn Selection.unused(self, paths: [Text]) -> List<Pattern> {
   (@player_only + @tablet_only).filter(pattern => not paths.any(path => pattern.covers(path)))
+}
+
+// Returns the paths of the files that are meant for the device.
+pub fn Selection.meant_for(self, device: Device, paths: [Text]) -> List<Str> fails Conflict {
+  paths.filter_map(path => if @audience_of(path).includes(device) { path[..] } else { none })
 }

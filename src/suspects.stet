@@ -1,6 +1,6 @@
 // Finds the lines of a names file that may have a slip in them. Spaces and `#` are legal in a path,
 // so a stray space or a comment makes a line for a path that's gone.
-import ./directory { SourceFile }
+import ./directory
 import ./names_file { NamesFile }
 
 // A line whose path the player doesn't have, and the path of an entry that has no line. They're
@@ -11,20 +11,19 @@ Suspect is Shown {
   fn text(self) -> Text { "line {@number} of the names file may be meant for {@meant}" }
 }
 
-// Returns them in the file's order.
-pub fn find(file: NamesFile, files: [SourceFile]) -> List<Suspect> uses nothing {
+// Returns them in the file's order. `files` has the paths of the player's files.
+pub fn find(file: NamesFile, files: [Str]) -> List<Suspect> uses nothing {
   if not file.chosen.any((path, _) => could_have_a_slip(path.text)) { return [] }
 
-  present = Set.of(directory.tree_paths(:player, files))
+  entries = directory.tree_paths(:player, files)
   var unnamed = Map<Text, List<Text>>(), longest = 0
-  for path in present {
-    if file.chosen.has(path) { continue }
-
+  for path in file.unnamed(entries, path => path) {
     spelled = path.spelled()
     longest = max(longest, spelled.size)
     unnamed.get_or_insert(spelled.trim_chars(" "), []).push(spelled)
   }
 
+  present = Set.of(entries)
   file.chosen.filter_map((path, _) => {
     if not could_have_a_slip(path.text) or present.has(path) { return none }
     Suspect {
