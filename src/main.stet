@@ -109,22 +109,14 @@ fn build(folder: Path, card_path: Path, options: BuildOptions) {
   claim before source.scan(_, _, _) { writer.check_replaceable returned _ }
 
   tree = io.Folder.open_to_read(folder)
-  if would_save_within(card_path, folder) {
-    fail error.other("the card can't be inside the folder that it's built from")
-  }
-
-  names_file = options.names.map(file => read_names(file.path(), folder, card_path))
-  writer.check_replaceable(card_path)
+  names_file = check_card_and_read_names(folder, card_path, options.names?.path())
 
   paths = source.list(tree)
   if paths.is_empty() {
     fail error.other("{tree.name_of("")}: there are no files in this folder")
   }
 
-  selection = Selection { player_only: options.player_only, tablet_only: options.tablet_only }
-  warn_of_unused_patterns(selection, paths)
-
-  scanned = source.scan(tree, paths, selection)
+  scanned = source.scan(tree, paths, select(paths, options.player_only, options.tablet_only))
   if names_file is some(file) {
     warn_of_suspects(suspects.find(file, contents.meant_for(:player, scanned)))
   }
@@ -134,29 +126,38 @@ fn build(folder: Path, card_path: Path, options: BuildOptions) {
   io.write_stdout(report.of_build(planned, options.map))
 }
 
-fn read_names(file: Path, folder: Path, card_path: Path) -> NamesFile {
-  if io.is_within(file, folder) { fail error.other(names_inside_folder) }
-  if io.is_same_file(file, card_path) { fail error.other("the names file can't be the card") }
-  names_file.parse(io.read(file))
+// Has each of build's own reasons to refuse CARD. Their order is a rule, which NOTES.md gives, and
+// the names file is read here because its faults have a place in that order.
+fn check_card_and_read_names(folder: Path, card_path: Path, names_path: Path?) -> NamesFile? {
+  if would_save_within(card_path, folder) {
+    fail error.other("the card can't be inside the folder that it's built from")
+  }
+
+  parsed = names_path.map(path => {
+    if io.is_within(path, folder) { fail error.other(names_inside_folder) }
+    if io.is_same_file(path, card_path) { fail error.other("the names file can't be the card") }
+    names_file.parse(io.read(path))
+  })
+
+  writer.check_replaceable(card_path)
+  parsed
 }
 
-fn add_names(folder: Path, file: Path, options: NamesOptions) {
+fn add_names(folder: Path, names_path: Path, options: NamesOptions) {
   // Its only change to the disk is one all-or-nothing update, and no line is printed without that.
   claim never uses files except [files.read, io.update]
   claim io.update.calls.size <= 1
   claim before io.write_stdout(_) { io.update returned _ }
 
   tree = io.Folder.open_to_read(folder)
-  if would_save_within(file, folder) { fail error.other(names_inside_folder) }
-
-  paths = source.list(tree)
-  selection = Selection { player_only: options.player_only, tablet_only: options.tablet_only }
-  warn_of_unused_patterns(selection, paths)
+  if would_save_within(names_path, folder) { fail error.other(names_inside_folder) }
 
   // Names don't depend on the files' bytes, so those aren't read.
-  files = selection.meant_for(:player, paths)
+  paths = source.list(tree)
+  files = select(paths, options.player_only, options.tablet_only).meant_for(:player, paths)
+
   var added = "", suspect_lines = List<Suspect>()
-  io.update(file, saved => {
+  io.update(names_path, saved => {
     text = saved else []
     parsed = names_file.parse(text)
     suspect_lines = suspects.find(parsed, files)
@@ -175,10 +176,14 @@ fn would_save_within(path: Path, folder: Path) -> Bool {
   io.is_within(file_details.resolve_link(path), folder)
 }
 
-fn warn_of_unused_patterns(selection: Selection, paths: [Text]) {
+// Makes the selection that the patterns give, and warns of each that matches none of the files.
+fn select(paths: [Text], player_only: [Pattern], tablet_only: [Pattern]) -> Selection {
+  selection = Selection { player_only, tablet_only }
   for pattern in selection.unused(paths) {
     io.print_error("twocard: warning: no file matches {pattern}")
   }
+
+  selection
 }
 
 fn warn_of_suspects(lines: [Suspect]) {
