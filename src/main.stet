@@ -1,7 +1,6 @@
 // The command line.
 import cli
 import error
-import file_changes
 import file_details
 import io
 import settings
@@ -93,17 +92,9 @@ SizeOption is FromText {
 
 fn build(folder: Path, card_path: Path, options: BuildOptions) {
   // Its only change to the disk is one all-or-nothing save, and no report is printed without that.
-  claim never uses files except [
-    files.read,
-    io.save_with,
-    file_changes.save_by_writer,
-    file_changes.Writer.add,
-    file_changes.Writer.sync,
-  ]
-  claim io.save_with.calls.size + file_changes.save_by_writer.calls.size <= 1
-  claim before io.write_stdout(_) {
-    io.save_with returned _ or file_changes.save_by_writer returned _
-  }
+  claim never uses files except [files.read, writer.write]
+  claim writer.write.calls.size <= 1
+  claim before io.write_stdout(_) { writer.write returned _ }
 
   // No recording is read for a card that mustn't be saved.
   claim before source.scan(_, _, _) { writer.check_replaceable returned _ }

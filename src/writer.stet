@@ -25,7 +25,22 @@ pub fn check_replaceable(path: Path) {
 
 // The old file stays until the new one is whole.
 pub fn write(planned: Card, tree: io.Folder, path: Path) {
-  // Only `save_with` takes /dev/null.
+  // Its only change to the disk is one all-or-nothing save, and it doesn't succeed without that.
+  claim never uses files except [
+    files.read,
+    io.save_with,
+    file_changes.save_by_writer,
+    file_changes.Writer.add,
+    file_changes.Writer.sync,
+  ]
+  claim io.save_with.calls.size + file_changes.save_by_writer.calls.size <= 1
+  claim if succeeds {
+    io.save_with returned _ or file_changes.save_by_writer returned _
+  }
+
+  // A guide gives /dev/null as CARD to get the report without a card. Only `save_with` takes that,
+  // and it refuses any other device. It won't do for a real card, since it can't sync and then look
+  // at the path again before it replaces what's there.
   if io.stat(path)?.kind == :char_device {
     io.save_with(path, add => fill(planned, tree, path, add))
     return
