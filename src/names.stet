@@ -73,7 +73,6 @@ pub fn assign(
   reserved: Set<Text> = Set(),
 ) -> List<Named> uses nothing {
   // Each entry is named once, and no two get the same name.
-  claim result.size == (old paths).size
   claim is_permutation(result.map(entry => entry.path), old paths)
   claim every i in 0..result.size {
     every j in 0..i { result[j].name != result[i].name }

@@ -20,7 +20,9 @@ pub fn encoded_size(device: Device, card_size: Offset) -> Size {
 }
 
 pub fn of(device: Device, layout: Layout) -> UnitMap {
-  // No byte of a unit that either device uses is in a unit that this one regards as free.
+  // No byte of a unit that either device uses is in a unit that this one regards as free. This
+  // follows from the claims below, but it stays because it's SPEC.md's promise, and doesn't go
+  // through `touches`, so a slip in that can't make it true.
   claim every region in layout.regions {
     every user: Device {
       if region.item.audience.includes(user) {

@@ -33,9 +33,6 @@ pub type Volume {
 }
   claim is_sound(@device, @card_size, @map, @records)
 
-  // What's written and what's read are both within the limit.
-  claim @records.size - 1 <= max_entries
-
   // No two entries of a folder have the same name.
   claim every j in 0..@records.size {
     every i in 0..j {
