@@ -11,8 +11,6 @@ import ./card
 import ./card_file { CardFile }
 import ./contents
 import ./device { Device }
-import ./suspects { Suspect }
-import ./writer
 import ./layout { CardSize }
 import ./names_file { NamesFile }
 import ./new_lines
@@ -20,6 +18,8 @@ import ./reader
 import ./report
 import ./selection { Pattern, Selection }
 import ./source
+import ./suspects { Suspect }
+import ./writer
 
 // No card can make a command ask for more than this at once. The largest tables that a card can
 // need are the player's on 2 TiB, which are 184 MB.
@@ -107,7 +107,8 @@ fn build(folder: Path, card_path: Path, options: BuildOptions) {
     fail error.other("{tree.name_of("")}: there are no files in this folder")
   }
 
-  scanned = source.scan(tree, paths, select(paths, options.player_only, options.tablet_only))
+  selection = select_and_warn(paths, options.player_only, options.tablet_only)
+  scanned = source.scan(tree, paths, selection)
   if names_file is some(file) {
     warn_of_suspects(suspects.find(file, contents.meant_for(:player, scanned)))
   }
@@ -117,8 +118,8 @@ fn build(folder: Path, card_path: Path, options: BuildOptions) {
   io.write_stdout(report.of_build(planned, options.map))
 }
 
-// Has each of build's own reasons to refuse CARD. Their order is a rule, which NOTES.md gives, and
-// the names file is read here because its faults have a place in that order.
+// These are all of build's own reasons to refuse CARD. Their order is a rule, which NOTES.md gives,
+// and the names file is read here because its faults have a place in that order.
 fn check_card_and_read_names(folder: Path, card_path: Path, names_path: Path?) -> NamesFile? {
   if would_save_within(card_path, folder) {
     fail error.other("the card can't be inside the folder that it's built from")
@@ -145,7 +146,8 @@ fn add_names(folder: Path, names_path: Path, options: NamesOptions) {
 
   // Names don't depend on the files' bytes, so those aren't read.
   paths = source.list(tree)
-  files = select(paths, options.player_only, options.tablet_only).meant_for(:player, paths)
+  selection = select_and_warn(paths, options.player_only, options.tablet_only)
+  files = selection.meant_for(:player, paths)
 
   var added = "", suspect_lines = List<Suspect>()
   io.update(names_path, saved => {
@@ -167,8 +169,8 @@ fn would_save_within(path: Path, folder: Path) -> Bool {
   io.is_within(file_details.resolve_link(path), folder)
 }
 
-// Makes the selection that the patterns give, and warns of each that matches none of the files.
-fn select(paths: [Text], player_only: [Pattern], tablet_only: [Pattern]) -> Selection {
+// The warnings are for patterns that match none of the files.
+fn select_and_warn(paths: [Text], player_only: [Pattern], tablet_only: [Pattern]) -> Selection {
   selection = Selection { player_only, tablet_only }
   for pattern in selection.unused(paths) {
     io.print_error("twocard: warning: no file matches {pattern}")

@@ -19,7 +19,10 @@ fn new_entries(file: NamesFile, files: [Str], reuse: Bool) -> List<Entry> {
     not file.chosen.has(entry.tree_path()) and directory.respects(:player, file.chosen, entry)
   }
 
-  claim if not reuse { result == named_around(file, files, file.chosen) }
+  claim if not reuse {
+    planned = directory.plan_unread(:player, files, file.chosen)
+    result == planned[1..].filter(entry => not file.chosen.has(entry.tree_path()))
+  }
 
   if not reuse { return named_around(file, files, file.chosen) }
 
